@@ -1,0 +1,19 @@
+# Notes
+
+## Open questions
+- **Where do the counters live when the power is off?** The spec gives the memory one spare line and
+  no room for them, and saving them in a line would wear that line out. They are kept outside the
+  memory, as a controller's registers would be.
+- **Is a countdown to the next move a third counter?** "Two counters" is read as the two that locate
+  a line. Moving the gap "every so many writes" takes a count of its own, which locates nothing.
+- **What does a worn-out place do?** The spec doesn't say. It refuses writes and keeps what it holds,
+  so that no tally is lost silently.
+
+## Rules that must always hold
+1. Every line reads back what was last written to it, even as the gap wraps around.
+2. No two lines share a place, and no line sits in the gap.
+3. Each full lap of the gap shifts all the data by one place.
+4. Levelling costs one extra write for every `pace` writes, and no more.
+5. Over many laps, a hammered tally wears all the places nearly evenly.
+6. A write that is refused changes nothing, and no place is written more often than it can survive.
+7. Finding a line takes constant time and no table, so tens of millions of updates take seconds at most.

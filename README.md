@@ -1,0 +1,3 @@
+# startgap
+
+A Start-Gap wear leveller for a simulated persistent memory. SPEC.md describes it.

@@ -1,0 +1,3 @@
+// A Start-Gap wear leveller for a simulated persistent memory.
+
+pub module
