@@ -17,3 +17,8 @@
 5. Over many laps, a hammered tally wears all the places nearly evenly.
 6. A write that is refused changes nothing, and no place is written more often than it can survive.
 7. Finding a line takes constant time and no table, so tens of millions of updates take seconds at most.
+
+## Other rules
+- A write wears its place even if it stores the value that was already there.
+- The gap moves after the write that makes it due, within the same call.
+- A refused write doesn't count toward the next move.

@@ -1,6 +1,12 @@
 // A Start-Gap wear leveller for a simulated persistent memory.
+//
+// Firmware reads and writes numbered lines. The memory has one spare place, the gap, and every so
+// many writes the line beside the gap is copied into it. The lines thus creep around the memory, so
+// a busy one doesn't stay in any place for long.
 
 pub module
+
+must not panic
 
 import ./memory
 import ./rotation
@@ -12,3 +18,126 @@ pub type Memory<Line: Plain> = memory.Memory<Line>
 pub type WornOut = memory.WornOut
 pub type LineCount = rotation.LineCount
 pub type Rotation = rotation.Rotation
+
+// How many writes there are to each move of the gap.
+pub type Pace = Int where it >= 1
+
+// This adds one write in a hundred.
+pub const default_pace: Pace = 100
+
+pub type Leveller<Line: Plain> {
+  pub readonly memory: Memory<Line>,
+  pub readonly rotation: Rotation,
+  pub readonly pace: Pace,
+  pub readonly countdown: Int,  // The writes left to make, up to the one that moves the gap.
+} where memory.places() == rotation.lines + 1, 1 <= countdown <= pace
+
+pub data NoSuchLine { line: Int }
+
+NoSuchLine is Shown {
+  fn text(self) -> LogLine { "there is no line {@line}" }
+}
+
+// Makes a leveller over a fresh memory of `lines + 1` places. Every line starts as `blank`.
+pub fn Leveller.new(
+  lines: LineCount,
+  blank: Line,
+  endurance: Endurance,
+  pace: Pace = default_pace,
+) -> Leveller<Line> {
+  claim result.lines() == lines and result.pace == pace and result.countdown == pace
+  claim every line in 0..lines { identical(result.held(line), blank) }
+
+  Leveller {
+    memory: Memory<Line>.new(lines + 1, blank, endurance),
+    rotation: Rotation.new(lines),
+    pace,
+    countdown: pace,
+  }
+}
+
+pub fn Leveller.lines(self) -> LineCount { @rotation.lines }
+
+// Returns what was last written to the line. Reading causes no wear.
+pub fn Leveller.read(self, line: Int) -> Line fails NoSuchLine {
+  claim never allocates
+  claim fails == not 0 <= line < @lines()
+  claim if succeeds { identical(result, @held(line)) }
+
+  if not 0 <= line < @lines() { fail NoSuchLine { line } }
+  @memory.contents[@rotation.place_of(line)]
+}
+
+// Writes a line, and on every `pace`th write moves the gap too. A write that fails changes nothing.
+pub fn Leveller.write(edit self, line: Int, value: Line) fails NoSuchLine | WornOut {
+  spec before = old self
+  spec moves = before.countdown == 1
+
+  claim never allocates
+  claim @lines() == before.lines() and @pace == before.pace
+  claim @memory.endurance == before.memory.endurance
+
+  // The line holds the new value, and every other line holds what it did.
+  claim if succeeds {
+    every other in 0..@lines() {
+      identical(@held(other), if other == line { value } else { before.held(other) })
+    }
+  }
+
+  // A write is refused only if there's no such line, or a place that it needs is worn out.
+  claim succeeds
+    == (0 <= line < before.lines()
+      and before.has_life(before.rotation.place_of(line))
+      and (not moves or before.has_life(before.rotation.gap)))
+
+  claim if fails { identical(self, before) }
+
+  // It wears the line's place once, and the gap once if the gap moves.
+  claim if succeeds {
+    every place in 0..=@lines() {
+      @memory.wear[place]
+        == before.memory.wear[place]
+          + Int(place == before.rotation.place_of(line))
+          + Int(moves and place == before.rotation.gap)
+    }
+  }
+
+  claim if succeeds {
+    @countdown == (if moves { @pace } else { before.countdown - 1 })
+      and @rotation == (if moves { before.rotation.moved() } else { before.rotation })
+  }
+
+  if not 0 <= line < @lines() { fail NoSuchLine { line } }
+  place = @rotation.place_of(line)
+  if @countdown > 1 {
+    @memory.write(place, value)
+    @countdown -= 1
+    return
+  }
+
+  // The gap is tested first, so that the copy can't fail after the line has been written.
+  gap = @rotation.gap
+  if @memory.is_worn_out(gap) { fail WornOut { place: gap } }
+  @memory.write(place, value)
+
+  next = @rotation.moved()
+  @memory.write(gap, @memory.contents[next.gap])
+  @rotation = next
+  @countdown = @pace
+}
+
+// The claims above are written in terms of these definitions, which are never compiled.
+
+// What a line holds, which is what `read` returns.
+pub spec fn Leveller.held(self, line: Int) -> Line {
+  require 0 <= line < @lines()
+
+  @memory.contents[@rotation.place_of(line)]
+}
+
+// Whether a place can take another write.
+pub spec fn Leveller.has_life(self, place: Int) -> Bool {
+  require 0 <= place <= @lines()
+
+  @memory.wear[place] < @memory.endurance
+}

@@ -1,0 +1,65 @@
+const unlimited = Int.max_value()
+
+test "lines start blank, and read back what was last written" {
+  var tallies = Leveller<Int>.new(lines: 3, blank: -1, endurance: 100)
+  tallies.write(1, 5)
+  tallies.write(1, 6)
+  expect tallies.read(0) == -1 and tallies.read(1) == 6 and tallies.read(2) == -1
+}
+
+test "every line survives as the gap wraps around, again and again" {
+  lines = each(1, 2, 3, 7)
+  var tallies = Leveller<Int>.new(lines, blank: 0, endurance: unlimited, pace: each(1, 2, 5))
+  var expected = List.filled(lines, 0)
+  for n in 1..=1000 {
+    tallies.write(n * n % lines, n)
+    expected[n * n % lines] = n
+    for line, value in expected { expect tallies.read(line) == value }
+  }
+}
+
+test "a line can be a block of bytes" {
+  var blocks = Leveller<[u8; 64]>.new(lines: 2, blank: [0xff; 64], endurance: 100, pace: 1)
+  for n in 0..20 { blocks.write(0, [u8(n); 64]) }
+  expect blocks.read(0) == [u8(19); 64] and blocks.read(1) == [u8(0xff); 64]
+}
+
+test "by default the gap moves on the hundredth write" {
+  var tallies = Leveller<Int>.new(lines: 4, blank: 0, endurance: unlimited)
+  for n in 1..=99 { tallies.write(3, n) }
+  expect tallies.rotation.gap == 4 and tallies.memory.wear == [0, 0, 0, 99, 0]
+
+  // The line that's written is also the one that moves.
+  tallies.write(3, 100)
+  expect tallies.rotation.gap == 3 and tallies.memory.wear == [0, 0, 0, 100, 1]
+  expect tallies.read(3) == 100
+}
+
+test "a line that doesn't exist is refused, even the spare's number" {
+  line = each(-1, 3, 4, Int.min_value(), Int.max_value())
+  fresh = Leveller<Int>.new(lines: 3, blank: 0, endurance: 100, pace: 1)
+  var tallies = copy fresh
+  expect tallies.read(line) fails NoSuchLine { line }
+  expect tallies.write(line, 1) fails NoSuchLine { line }
+  expect tallies == fresh
+}
+
+test "a line in a worn-out place can still be read, and the others written" {
+  var tallies = Leveller<Int>.new(lines: 2, blank: 0, endurance: 2)
+  tallies.write(0, 1)
+  tallies.write(0, 2)
+  expect tallies.write(0, 3) fails WornOut { place: 0 }
+  tallies.write(1, 9)
+  expect tallies.read(0) == 2 and tallies.read(1) == 9
+}
+
+test "a write whose move would copy into a worn-out gap changes nothing" {
+  var tallies = Leveller<Int>.new(lines: 2, blank: 0, endurance: 2, pace: 2)
+  for n, line in [1, 1, 0] { tallies.write(line, n + 1) }
+
+  before = tallies
+  expect tallies.write(0, 9) fails WornOut { place: 1 }
+  expect tallies == before and tallies.read(0) == 3 and tallies.read(1) == 2
+}
+
+expect "{NoSuchLine { line: -1 }}" == "there is no line -1"
