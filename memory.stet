@@ -59,3 +59,36 @@ pub fn Memory.write(edit self, place: Int, value: Line) fails WornOut {
   @wear[place] += 1
   @contents[place] = value
 }
+
+// A summary of a memory's wear, in writes to a place. The total includes a leveller's copies.
+pub data WearReport { places: Size, least: Count, most: Count, total: i128 }
+
+// This looks at every place, so call it now and then, and not on each write.
+pub fn Memory.wear_report(self) -> WearReport {
+  claim never allocates
+  claim result.places == @places() and result.total == @wear.sum()
+  claim @wear.has(result.least) and @wear.has(result.most)
+  claim every writes in @wear { result.least <= writes <= result.most }
+
+  var least = @wear[0], most = @wear[0], total: i128 = 0
+  for writes in @wear {
+    least = min(least, writes)
+    most = max(most, writes)
+    total += writes
+  }
+
+  WearReport { places: @places(), least, most, total }
+}
+
+// The mean wear divided by the worst, which is 1 if every place is equally worn. When the first
+// place wears out, it's the share of the memory's life that was put to use.
+pub fn WearReport.evenness(self) -> F64 {
+  if @most == 0 { 1.0 } else { F64(@total) / (F64(@places) * F64(@most)) }
+}
+
+WearReport is Shown {
+  fn text(self) -> Text {
+    percent = (100.0 * @evenness()).to_fixed(1)
+    "{@least.with_commas()} to {@most.with_commas()} writes a place, {percent}% even"
+  }
+}

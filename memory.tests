@@ -16,3 +16,21 @@ test "a place survives exactly its endurance, and then keeps its last value" {
 }
 
 expect "{WornOut { place: 4 }}" == "place 4 is worn out"
+
+test "a fresh memory is evenly worn" {
+  report = Memory<Int>.new(places: 4, blank: 0, endurance: 1).wear_report()
+  expect report == WearReport { places: 4, least: 0, most: 0, total: 0 }
+  expect report.evenness() == 1.0
+}
+
+test "the report sums up uneven wear" {
+  memory = Memory<Int> { endurance: 9000, contents: [0, 0, 0, 0], wear: [2000, 1000, 8000, 1000] }
+  expect memory.wear_report() == WearReport { places: 4, least: 1000, most: 8000, total: 12_000 }
+  expect "{memory.wear_report()}" == "1,000 to 8,000 writes a place, 37.5% even"
+}
+
+test "the total has room for the most wear that there can be" {
+  most = Int.max_value()
+  report = Memory<Int> { endurance: most, contents: [0, 0], wear: [most, most] }.wear_report()
+  expect report.total == 2 * i128(most) and report.evenness() == 1.0
+}

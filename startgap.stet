@@ -15,6 +15,7 @@ pub type Count = memory.Count
 
 pub type Endurance = memory.Endurance
 pub type Memory<Line: Plain> = memory.Memory<Line>
+pub type WearReport = memory.WearReport
 pub type WornOut = memory.WornOut
 pub type LineCount = rotation.LineCount
 pub type Rotation = rotation.Rotation

@@ -63,3 +63,24 @@ test "a write whose move would copy into a worn-out gap changes nothing" {
 }
 
 expect "{NoSuchLine { line: -1 }}" == "there is no line -1"
+
+fn hammered(lines: LineCount, pace: Pace, line: Int, writes: Int) -> WearReport {
+  var tallies = Leveller<Int>.new(lines, blank: 0, endurance: unlimited, pace: pace)
+  for _ in 0..writes { tallies.write(line, tallies.read(line) + 1) }
+  expect tallies.read(line) == writes
+  tallies.memory.wear_report()
+}
+
+test "a hammered tally's wear is exactly even each time that the lines are all home again" {
+  lines = each(1..=6)
+  pace = each(1, 3)
+  cycles = each(1, 2)
+  report = hammered(lines, pace, each(0..lines), writes: cycles * lines * (lines + 1) * pace)
+  expect report.least == cycles * lines * (pace + 1) and report.most == report.least
+}
+
+test "over many laps, a hammered tally's wear is nearly even, for few extra writes" {
+  report = hammered(lines: 16, pace: 10, line: each(0, 7, 15), writes: 100_003)
+  expect report.most - report.least <= 161 and report.evenness() > 0.97
+  expect report.total == 110_003
+}
