@@ -3,7 +3,8 @@
 ## Open questions
 - **Where do the counters live when the power is off?** The spec gives the memory one spare line and
   no room for them, and saving them in a line would wear that line out. They are kept outside the
-  memory, as a controller's registers would be.
+  memory, as a controller's registers would be, and the firmware saves them and hands them back. A
+  power cut in the middle of a write isn't simulated.
 - **Is a countdown to the next move a third counter?** "Two counters" is read as the two that locate
   a line. Moving the gap "every so many writes" takes a count of its own, which locates nothing.
 - **What does a worn-out place do?** The spec doesn't say. It refuses writes and keeps what it holds,

@@ -127,6 +127,37 @@ pub fn Leveller.write(edit self, line: Int, value: Line) fails NoSuchLine | Worn
   @countdown = @pace
 }
 
+// All that a leveller knows apart from its memory, which can't be read without them.
+pub data Registers { start: Int, gap: Int, pace: Int, countdown: Int }
+
+// The registers are out of range for the memory, so they're damaged or belong to another one.
+pub data BadRegisters {}
+
+BadRegisters is Shown {
+  fn text(self) -> LogLine { "the saved registers don't fit this memory" }
+}
+
+pub fn Leveller.registers(self) -> Registers {
+  Registers { start: @rotation.start, gap: @rotation.gap, pace: @pace, countdown: @countdown }
+}
+
+// Carries on after the power was off. The registers have to have been saved after the last write,
+// since older ones may be in range and yet find the wrong lines.
+pub fn Leveller.resume(take memory: Memory<Line>, saved: Registers) -> Leveller<Line>
+    fails BadRegisters {
+  claim if succeeds {
+    identical(result.memory, old memory) and result.registers() == saved
+  }
+
+  Registers { start, gap, pace, countdown } = saved
+  lines = LineCount.of(memory.places() - 1) else fail BadRegisters {}
+  if not (0 <= start < lines and 0 <= gap <= lines and 1 <= countdown <= pace) {
+    fail BadRegisters {}
+  }
+
+  Leveller { memory, rotation: Rotation { lines, start, gap }, pace, countdown }
+}
+
 // The claims above are written in terms of these definitions, which are never compiled.
 
 // What a line holds, which is what `read` returns.

@@ -84,3 +84,37 @@ test "over many laps, a hammered tally's wear is nearly even, for few extra writ
   expect report.most - report.least <= 161 and report.evenness() > 0.97
   expect report.total == 110_003
 }
+
+test "a turnstile that restarts after every write levels as one that never does" {
+  var steady = Leveller<Int>.new(lines: 3, blank: 0, endurance: unlimited, pace: 4)
+  var restarted = copy steady
+  for n in 0..200 {
+    steady.write(n % 3, n)
+    restarted.write(n % 3, n)
+    restarted = Leveller<Int>.resume(restarted.memory, restarted.registers())
+    expect restarted == steady
+  }
+}
+
+test "registers that are out of range are refused" {
+  memory = Memory<Int>.new(places: 4, blank: 0, endurance: 9)
+  good = Registers { start: 2, gap: 3, pace: 5, countdown: 5 }
+  expect Leveller<Int>.resume(memory, good).registers() == good
+
+  bad = each(
+    Registers { ..good, start: -1 },
+    Registers { ..good, start: 3 },
+    Registers { ..good, gap: -1 },
+    Registers { ..good, gap: 4 },
+    Registers { ..good, countdown: 0 },
+    Registers { ..good, countdown: 6 },
+    Registers { ..good, pace: 0, countdown: 0 },
+  )
+  expect Leveller<Int>.resume(memory, bad) fails BadRegisters {}
+}
+
+test "a memory with no spare can't be levelled" {
+  memory = Memory<Int>.new(places: 1, blank: 0, endurance: 9)
+  saved = Registers { start: 0, gap: 0, pace: 1, countdown: 1 }
+  expect Leveller<Int>.resume(memory, saved) fails BadRegisters {}
+}
