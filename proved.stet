@@ -3,7 +3,7 @@
 
 must not panic
 
-import ./startgap { Leveller, Rotation }
+import ./startgap { Endurance, Leveller, LineCount, Pace, Rotation }
 
 pub data Update { line: Int, value: Int }
 
@@ -76,4 +76,70 @@ pub fn power_cycle(leveller: Leveller<Int>) -> Leveller<Int> {
   claim succeeds and identical(result, leveller)
 
   Leveller<Int>.resume(leveller.memory, leveller.registers())
+}
+
+// However long one line of a fresh memory is hammered, no place is ever more than
+// `lines * pace + 1` writes ahead of another. That doesn't grow, so the wear tends to even.
+pub fn hammer(
+  lines: LineCount,
+  endurance: Endurance,
+  pace: Pace,
+  line: Int,
+  values: [Int],
+) -> Leveller<Int> {
+  require 0 <= line < lines
+
+  claim result.lines() == lines
+  claim every a in 0..=lines {
+    every b in 0..=lines {
+      result.memory.wear[a] - result.memory.wear[b] <= lines * pace + 1
+    }
+  }
+
+  var leveller = Leveller<Int>.new(lines, 0, endurance, pace)
+  spec var base = 0
+  for value in values {
+    invariant leveller.lines() == lines and leveller.pace == pace
+    invariant every place in 0..=lines {
+      leveller.memory.wear[place] == base + uneven_wear(leveller, line, place)
+    }
+
+    spec before = leveller
+    leveller.write(line, value) catch _ { continue }
+
+    // Every place has had one more copy when the gap finishes a lap, and one more stay when the
+    // line is back where it began.
+    spec base += Int(before.rotation.gap == 0 and leveller.rotation.gap != 0)
+    spec is_home =
+      before.rotation.place_of(line) != line and leveller.rotation.place_of(line) == line
+    spec base += if is_home { lines * pace } else { 0 }
+  }
+
+  leveller
+}
+
+// A place's wear from the gap's unfinished lap, and from the hammered line's unfinished tour of the
+// ring. The line stays in each place for `lines` moves of the gap, but its very first stay was
+// `line` moves shorter.
+spec fn uneven_wear(leveller: Leveller<Int>, line: Int, place: Int) -> Int {
+  require 0 <= line < leveller.lines()
+
+  Rotation { lines, gap, .. } = leveller.rotation
+  here = leveller.rotation.place_of(line)
+  stay = lines * leveller.pace
+  writes_left = (distance(lines, here, gap) - 1) * leveller.pace + leveller.countdown
+  from_tour = if place == here {
+    stay - writes_left
+  } else if distance(lines, line, place) < distance(lines, line, here) {
+    stay
+  } else {
+    0
+  }
+
+  Int(place > gap) + from_tour - if place == line { line * leveller.pace } else { 0 }
+}
+
+// How many steps forward around the ring lead from one place to another.
+spec fn distance(lines: Int, from: Int, to: Int) -> Int {
+  if to >= from { to - from } else { to - from + lines + 1 }
 }
