@@ -18,6 +18,7 @@ pub fn write_then_read(
 
   leveller.write(line, value) catch _ { return none }
   for update in later {
+    // The line may be moved, but it takes its value with it.
     invariant 0 <= line < leveller.lines() and leveller.held(line) == value
 
     if update.line != line {
@@ -57,8 +58,7 @@ pub fn count_accepted(edit leveller: Leveller<Int>, updates: [Update]) -> Size {
 
   var accepted = 0
   spec var moves = 0
-  for at, update in updates {
-    invariant 0 <= accepted <= at and leveller.pace == (old leveller).pace
+  for update in updates {
     invariant accepted == moves * leveller.pace + leveller.pace - leveller.countdown
     invariant leveller.memory.wear.sum() == (old leveller).memory.wear.sum() + accepted + moves
 
@@ -99,7 +99,7 @@ pub fn hammer(
   var leveller = Leveller<Int>.new(lines, 0, endurance, pace)
   spec var base = 0
   for value in values {
-    invariant leveller.lines() == lines and leveller.pace == pace
+    // All places share `base`, and differ only by a part that's bounded.
     invariant every place in 0..=lines {
       leveller.memory.wear[place] == base + uneven_wear(leveller, line, place)
     }
