@@ -1,3 +1,78 @@
 # startgap
+A Start-Gap wear leveller for a simulated persistent memory, as a Stet package. Each place in the
+memory survives only so many writes, so a busy tally would ruin its own while the rest were fresh.
+The leveller keeps one spare place, the *gap*, and every `pace` writes it copies the neighbouring
+line into it. Each lap of the gap shifts all the data by one place, and two counters locate any line:
 
-A Start-Gap wear leveller for a simulated persistent memory. SPEC.md describes it.
+    abc.  ->  ab.c  ->  a.bc  ->  .abc  ->  cab.      (three lines, and a lap of four moves)
+
+## Using it
+Add it to your project with `stet add PATH/TO/THIS/FOLDER turnstile/startgap`, and then:
+
+```stet
+import turnstile/startgap { Leveller }
+
+fn main() {
+  var tallies = Leveller<u64>.new(lines: 16, blank: 0, endurance: 100_000)
+  for _ in 0..1_000_000 { tallies.write(3, tallies.read(3) + 1) }
+
+  Console.print("{tallies.read(3)}")               // 1000000
+  Console.print("{tallies.memory.wear_report()}")  // 58,188 to 59,789 writes a place, 99.4% even
+
+  // The memory outlasts a restart, but the registers are yours to save.
+  saved = tallies.registers()
+  restarted = Leveller<u64>.resume(tallies.memory, saved)
+  Console.print("{restarted.read(3)}")  // 1000000
+}
+```
+
+The type in angle brackets is what a line holds, so it sets the line size: a `u64`, a `[u8; 64]` or
+any plain record.
+
+| Call | What it does |
+|-|-|
+| `Leveller<Line>.new(lines, blank, endurance, pace)` | Makes a fresh memory of `lines + 1` places that each survive `endurance` writes. `pace` is 100 if left out, which adds 1% more writes. |
+| `read(line)` | Returns the line's last value, or fails with `NoSuchLine`. |
+| `write(line, value)` | Stores it, and moves the gap if that's due. It fails with `NoSuchLine` or `WornOut`, and then changes nothing. |
+| `memory.wear_report()` | Gives the `least`, `most` and `total` wear, and `evenness()`, which is the mean divided by the worst. `memory.wear` has each place's count. |
+| `rotation.place_of(line)` | Says where a line is now. A `Rotation` also works alone, to level a device of your own. |
+| `registers()`, `Leveller<Line>.resume(memory, saved)` | Carry a leveller over a restart. Save the registers after the last write: `resume` fails with `BadRegisters` if they're out of range, but can't tell that they're stale. |
+
+`WornOut` marks the end of the memory's life. Every line can still be read, but once the gap is due
+to move and its place is worn out, all writes are refused.
+
+**Choosing a pace.** A hammered line stays in each place for `lines * pace` writes, so keep that well
+below the endurance. It takes `lines + 1` such stays to visit every place. The rotation is
+predictable, so it's no defence against a writer who aims at one place on purpose.
+
+## The demo
+demo/main.stet runs a turnstile until its memory wears out, and draws the wear. It counts 1.1
+million visitors without levelling, and 15.8 million with it.
+
+    stet build demo/main.stet -o tmp/demo && tmp/demo
+
+test/full_size.stet can be built the same way, and is the benchmark. Fifty million updates over 300
+lines took about 0.15 seconds, whether hammered or scattered.
+
+## What's proved
+These hold for any number of lines, pace and endurance. The laws about many calls are in proved.stet.
+- A line reads back what was last written to it, whatever is written elsewhere and wherever the gap goes.
+- No two lines share a place, and none sits in the gap. Locating one takes constant time.
+- A lap of the gap moves every line on by one place, and the last comes around to the first.
+- There is exactly one extra write for each `pace` writes that are accepted.
+- However long one line of a fresh memory is hammered, no two places differ in wear by more than
+  `lines * pace + 1` writes.
+- A write is refused only if its line doesn't exist or a place that it needs is worn out, and then
+  nothing changes. No place is written more often than its endurance.
+- The report's least, most and total wear are right.
+- A leveller that's resumed from its own memory and registers is just as it was.
+- `read` and `write` never panic or allocate.
+
+The proofs are checked for lines of `Int`. The code only copies a line, and never looks inside it.
+
+**Only tested:** other line types, the spread of wear when several lines are busy, `evenness()` and
+the report's text, the refusal of bad registers, and the speed. The tests also compare the package
+with a plain version that keeps a table.
+
+**Checked at run time,** by a panic, unless your own code proves it: that `lines`, `pace` and
+`endurance` are at least 1, and that a number passed straight to a `Rotation` or a `Memory` is in range.
