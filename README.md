@@ -57,7 +57,7 @@ lines took about 0.15 seconds, whether hammered or scattered.
 ## What's proved
 These hold for any number of lines, pace and endurance. The laws about many calls are in proved.stet.
 - A line reads back what was last written to it, whatever is written elsewhere and wherever the gap goes.
-- No two lines share a place, and none sits in the gap. Locating one takes constant time.
+- No two lines share a place, and none sits in the gap.
 - A lap of the gap moves every line on by one place, and the last comes around to the first.
 - There is exactly one extra write for each `pace` writes that are accepted.
 - However long one line of a fresh memory is hammered, no two places differ in wear by more than
@@ -71,8 +71,9 @@ These hold for any number of lines, pace and endurance. The laws about many call
 The proofs are checked for lines of `Int`. The code only copies a line, and never looks inside it.
 
 **Only tested:** other line types, the spread of wear when several lines are busy, `evenness()` and
-the report's text, the refusal of bad registers, and the speed. The tests also compare the package
-with a plain version that keeps a table.
+the report's text, the refusal of bad registers, and the speed. Locating a line has no loop, but its
+constant time isn't a proved claim. The tests also compare the package with a plain version that
+keeps a table.
 
 **Checked at run time,** by a panic, unless your own code proves it: that `lines`, `pace` and
 `endurance` are at least 1, and that a number passed straight to a `Rotation` or a `Memory` is in range.

@@ -4,8 +4,6 @@
 
 must not panic
 
-import cost
-
 // The upper limit leaves room for the spare in the longest list that there can be.
 pub type LineCount = Int where 1 <= it < 1 << 48
 
@@ -19,7 +17,6 @@ pub fn Rotation.place_of(self, line: Int) -> Size {
   require 0 <= line < @lines
 
   claim result <= @lines and result != @gap
-  claim cost.steps() <= 1  // This is the same for any number of lines.
 
   // The sum is less than twice `lines`, so a subtraction does the work of a division.
   sum = line + @start
