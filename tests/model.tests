@@ -1,6 +1,6 @@
 // Compares the package with a plain version that is written from the spec's words. The plain one
 // labels each place with the line that's in it, and searches the labels.
-import startgap { Leveller, NoSuchLine, WornOut }
+import startgap { Leveller, Memory, NoSuchLine, Registers, WornOut }
 
 type Place { line: Int?, value: Int = 0, wear: Int = 0 }
 type Model { places: List<Place>, endurance: Int, pace: Int, writes: Int = 0 }
@@ -34,7 +34,12 @@ fn Model.write(edit self, line: Int, value: Int) -> Outcome {
   :written
 }
 
-fn attempt(edit leveller: Leveller<Int>, line: Int, value: Int) -> Outcome {
+fn Model.held(self, line: Int) -> Int {
+  place = @places.first_where(place => place.line == line) else panic("every line has a place")
+  place.value
+}
+
+fn attempt<Line: Plain>(edit leveller: Leveller<Line>, line: Int, value: Line) -> Outcome {
   leveller.write(line, value) catch e {
     return match e {
       NoSuchLine(refusal) => :no_such_line(refusal.line)
@@ -48,7 +53,7 @@ fn attempt(edit leveller: Leveller<Int>, line: Int, value: Int) -> Outcome {
 fn expect_same(leveller: Leveller<Int>, model: Model) {
   expect leveller.rotation.gap == model.gap()
   for at, place in model.places {
-    expect leveller.memory.wear[at] == place.wear
+    expect leveller.memory.wear[at] == place.wear and leveller.memory.contents[at] == place.value
     if place.line is some(line) {
       expect leveller.rotation.place_of(line) == at and leveller.read(line) == place.value
     }
@@ -75,6 +80,61 @@ test "any writes have the plain version's results, to the end of the memory's li
       expect_same(leveller, model)
     }
   }
+}
+
+test "a memory that was worn before it was levelled has the plain version's results" (
+  lines: Few,
+  pace: Few,
+  endurance: Few,
+  earlier: List<AnyLine>,
+  later: List<AnyLine>,
+) {
+  var memory = Memory<Int>.new(lines + 1, 0, endurance), model = Model.new(lines, endurance, pace)
+  for n, pick in earlier {
+    at = pick.floor_mod(lines + 1)
+    edit place = model.places[at]
+    if place.wear == endurance {
+      expect memory.write(at, n) fails WornOut { place: at }
+    } else {
+      memory.write(at, n)
+      place = Place { ..place, value: n, wear: place.wear + 1 }
+    }
+  }
+
+  saved = Registers { start: 0, gap: lines, pace, countdown: pace }
+  var leveller = Leveller<Int>.resume(memory, saved)
+  for n, line in later {
+    expect attempt(edit leveller, line, -n) == model.write(line, -n)
+    expect_same(leveller, model)
+  }
+}
+
+// A 64-byte line that holds its tally at both ends.
+fn block_of(tally: Int) -> [Int; 8] { [tally, 1, 2, 3, 4, 5, 6, tally] }
+
+test "a turnstile's updates to 64-byte lines end as the plain version's do, once it's worn out" {
+  lines = each(1, 5, 30)
+  pace = each(1, 7, 100)
+  var blocks = Leveller<[Int; 8]>.new(lines, block_of(0), endurance: 60, pace: pace)
+  var model = Model.new(lines, endurance: 60, pace: pace), refusals = 0
+  for n in 0..2000 {
+    line = (if n % 5 == 0 { n * n % 211 } else { n % 3 }) % lines
+    var block = blocks.read(line)
+    block[0] += 1
+    block[7] += 1
+
+    before = blocks
+    outcome = attempt(edit blocks, line, block)
+    expect outcome == model.write(line, model.held(line) + 1)
+    if outcome is not :written {
+      expect blocks == before
+      refusals += 1
+    }
+  }
+
+  expect refusals > 0
+  expect blocks.memory.contents == model.places.map(place => block_of(place.value))
+  expect blocks.memory.wear == model.places.map(place => place.wear)
 }
 
 test "a long run over a few hundred lines ends as the plain version does" {
