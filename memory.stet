@@ -6,13 +6,31 @@ must not panic
 pub type Endurance = Int where it >= 1
 pub type Count = Int where it >= 0
 
+const max_places = 1 << 48
+
 // `Line` is what one place holds, so it sets the line size: `u64`, `[u8; 64]` or a plain record.
 pub type Memory<Line: Plain> {
   pub readonly endurance: Endurance,
   pub readonly contents: List<Line>,
   pub readonly wear: List<Count>,  // How often each place has been written.
-} where contents.size == wear.size, wear.size >= 1
-  claim every writes in @wear { writes <= @endurance }
+  // These two belong to the simulation, and not to the device. They let a write be undone.
+  backup: List<Line?>,  // All none until some place wears out, and from then on like `contents`.
+  safe_wear: Count,  // A place with less wear than this can be written with no backup to keep.
+} where contents.size == wear.size, backup.size == wear.size, 1 <= wear.size <= max_places
+  tested claim every writes in @wear { writes <= @endurance }
+
+  // Either no place is worn out and there's no backup, or one is and the backup is up to date.
+  tested claim if @backup[0] is none {
+    @safe_wear == @endurance - 1
+      and every place in 0..@wear.size { @wear[place] < @endurance and @backup[place] is none }
+  } else {
+    @safe_wear == 0
+      and @wear.has(@endurance)
+      and every place in 0..@wear.size { identical(@backup[place], some(@contents[place])) }
+  }
+
+// The private fields follow from the public ones, so any package may compare two memories.
+Memory is Equal
 
 pub data WornOut { place: Size }
 
@@ -22,14 +40,20 @@ WornOut is Shown {
 
 // A fresh memory holds `blank` in every place, at no cost in wear.
 pub fn Memory.new(places: Size, blank: Line, endurance: Endurance) -> Memory<Line> {
-  require 1 <= places <= 1 << 48
+  require 1 <= places <= max_places
 
   claim result.places() == places and result.endurance == endurance
   claim every place in 0..places {
     identical(result.contents[place], blank) and result.wear[place] == 0
   }
 
-  Memory { endurance, contents: List.filled(places, blank), wear: List.filled(places, 0) }
+  Memory {
+    endurance,
+    contents: List.filled(places, blank),
+    wear: List.filled(places, 0),
+    backup: List.filled(places, none),
+    safe_wear: endurance - 1,
+  }
 }
 
 pub fn Memory.places(self) -> Size { @wear.size }
@@ -45,19 +69,69 @@ pub fn Memory.is_worn_out(self, place: Int) -> Bool {
 pub fn Memory.write(edit self, place: Int, value: Line) fails WornOut {
   require 0 <= place < @places()
 
-  claim fails == (old @wear[place] == @endurance)
-  claim if fails { identical(self, old self) }
-  claim @places() == (old self).places() and @endurance == old @endurance
-  claim if succeeds {
+  tested claim fails == (old @wear[place] == @endurance)
+  tested claim if fails { identical(self, old self) }
+  tested claim @places() == (old self).places() and @endurance == old @endurance
+  tested claim if succeeds {
     every other in 0..@places() {
       identical(@contents[other], if other == place { value } else { old @contents[other] })
         and @wear[other] == old @wear[other] + Int(other == place)
     }
   }
 
-  if @is_worn_out(place) { fail WornOut { place } }
-  @wear[place] += 1
+  @write_and_copy(place, value, copies: false, gap: place)
+}
+
+// Writes a place and then, if `copies`, copies into `gap` from the place before it in the ring. If
+// either write would be refused, neither is made.
+//
+// It stores the value first, and undoes that if it has to. With no test between a caller's read and
+// this store, the compiler edits a wide line where it lies, instead of copying it out and back,
+// which takes five times as long. Time any edit here with bench/main.stet.
+internal inline fn Memory.write_and_copy(edit self, place: Int, value: Line, copies: Bool, gap: Int)
+    fails WornOut {
+  require 0 <= place < @places(), 0 <= gap < @places(), not copies or gap != place
+
   @contents[place] = value
+
+  // This is just `place`, a cycle later. A wide line's address takes that long to work out, and a
+  // load of the wear that gets ahead of the store above doubles the time on some processors.
+  at = place & (max_places - 1)
+  if copies or @wear[at] >= @safe_wear {
+    if @wear[at] < @safe_wear and @wear[gap] < @safe_wear {
+      @wear[at] += 1
+      fill_gap(edit @contents, edit @wear, gap)
+      return
+    }
+
+    // Some place is worn out, or is about to be.
+    other = if copies { gap } else { at }
+    if @wear[other] >= @endurance or @wear[at] >= @endurance {
+      if @backup[at] is some(before) { @contents[at] = before }
+      fail WornOut { place: if @wear[other] >= @endurance { other } else { at } }
+    }
+
+    @wear[at] += 1
+    if copies { fill_gap(edit @contents, edit @wear, gap) }
+    if @backup[at] is none {
+      for i, held in @contents { @backup[i] = held }
+      @safe_wear = 0
+    } else {
+      @backup[at] = @contents[at]
+      if copies { @backup[gap] = @contents[gap] }
+    }
+
+    return
+  }
+
+  @wear[at] += 1
+}
+
+inline fn fill_gap<Line: Plain>(edit contents: [Line], edit wear: [Count], gap: Int) {
+  require contents.size == wear.size, 0 <= gap < wear.size, wear[gap] < Int.max_value()
+
+  contents[gap] = contents[if gap > 0 { gap - 1 } else { wear.size - 1 }]
+  wear[gap] += 1
 }
 
 // A summary of a memory's wear, in writes to a place. The total includes a leveller's copies.

@@ -15,6 +15,22 @@ test "a place survives exactly its endurance, and then keeps its last value" {
   expect memory.is_worn_out(0) and not memory.is_worn_out(1)
 }
 
+test "a refused write puts back a value that was written after another place wore out" {
+  var memory = Memory<Int>.new(places: 3, blank: 0, endurance: 2)
+  for n, place in [1, 0, 0, 1] { memory.write(place, n + 1) }
+
+  before = memory
+  expect memory.write(each(0, 1), -1) fails WornOut { .. }
+  expect memory == before and memory.contents == [3, 4, 0]
+}
+
+test "memories are equal if their contents and wear are, whichever place wore out first" {
+  var a = Memory<Int>.new(places: 3, blank: 0, endurance: each(2, 3, 4)), b = copy a
+  for place in [0, 0, 1, 1, 2] { a.write(place, place + 1) }
+  for place in [2, 1, 1, 0, 0] { b.write(place, place + 1) }
+  expect a == b
+}
+
 expect "{WornOut { place: 4 }}" == "place 4 is worn out"
 
 test "a fresh memory is evenly worn" {
@@ -24,13 +40,22 @@ test "a fresh memory is evenly worn" {
 }
 
 test "the report sums up uneven wear" {
-  memory = Memory<Int> { endurance: 9000, contents: [0, 0, 0, 0], wear: [2000, 1000, 8000, 1000] }
+  var memory = Memory<Int>.new(places: 4, blank: 0, endurance: 9000)
+  memory.wear = [2000, 1000, 8000, 1000]
   expect memory.wear_report() == WearReport { places: 4, least: 1000, most: 8000, total: 12_000 }
   expect "{memory.wear_report()}" == "1,000 to 8,000 writes a place, 37.5% even"
 }
 
 test "the total has room for the most wear that there can be" {
   most = Int.max_value()
-  report = Memory<Int> { endurance: most, contents: [0, 0], wear: [most, most] }.wear_report()
+  spent = Memory<Int> {
+    endurance: most,
+    contents: [0, 0],
+    wear: [most, most],
+    backup: [0, 0],
+    safe_wear: 0,
+  }
+
+  report = spent.wear_report()
   expect report.total == 2 * i128(most) and report.evenness() == 1.0
 }

@@ -21,7 +21,9 @@ pub fn Rotation.place_of(self, line: Int) -> Size {
   // The sum is less than twice `lines`, so a subtraction does the work of a division.
   sum = line + @start
   rank = if sum >= @lines { sum - @lines } else { sum }
-  rank + Int(rank >= @gap)
+
+  // An unsigned comparison leaves a carry, which is added in one instruction.
+  rank + Int(u64(rank) >= u64(@gap))
 }
 
 // Returns the counters after one move. The new gap is the place just before the old one in the

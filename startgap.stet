@@ -70,31 +70,31 @@ pub fn Leveller.read(self, line: Int) -> Line fails NoSuchLine {
 }
 
 // Writes a line, and on every `pace`th write moves the gap too. A write that fails changes nothing.
-pub fn Leveller.write(edit self, line: Int, value: Line) fails NoSuchLine | WornOut {
+pub inline fn Leveller.write(edit self, line: Int, value: Line) fails NoSuchLine | WornOut {
   spec before = old self
   spec moves = before.countdown == 1
 
   claim never allocates
-  claim @lines() == before.lines() and @pace == before.pace
-  claim @memory.endurance == before.memory.endurance
+  tested claim @lines() == before.lines() and @pace == before.pace
+  tested claim @memory.endurance == before.memory.endurance
 
   // The line holds the new value, and every other line holds what it did.
-  claim if succeeds {
+  tested claim if succeeds {
     every other in 0..@lines() {
       identical(@held(other), if other == line { value } else { before.held(other) })
     }
   }
 
   // A write is refused only if there's no such line, or a place that it needs is worn out.
-  claim succeeds
+  tested claim succeeds
     == (0 <= line < before.lines()
       and before.has_life(before.rotation.place_of(line))
       and (not moves or before.has_life(before.rotation.gap)))
 
-  claim if fails { identical(self, before) }
+  tested claim if fails { identical(self, before) }
 
   // It wears the line's place once, and the gap once if the gap moves.
-  claim if succeeds {
+  tested claim if succeeds {
     every place in 0..=@lines() {
       @memory.wear[place]
         == before.memory.wear[place]
@@ -103,28 +103,21 @@ pub fn Leveller.write(edit self, line: Int, value: Line) fails NoSuchLine | Worn
     }
   }
 
-  claim if succeeds {
+  tested claim if succeeds {
     @countdown == (if moves { @pace } else { before.countdown - 1 })
       and @rotation == (if moves { before.rotation.moved() } else { before.rotation })
   }
 
   if not 0 <= line < @lines() { fail NoSuchLine { line } }
   place = @rotation.place_of(line)
-  if @countdown > 1 {
-    @memory.write(place, value)
-    @countdown -= 1
-    return
+  left = @countdown - 1
+  @memory.write_and_copy(place, value, copies: left == 0, gap: @rotation.gap)
+  if left == 0 {
+    @rotation = @rotation.moved()
+    @countdown = @pace
+  } else {
+    @countdown = left
   }
-
-  // The gap is tested first, so that the copy can't fail after the line has been written.
-  gap = @rotation.gap
-  if @memory.is_worn_out(gap) { fail WornOut { place: gap } }
-  @memory.write(place, value)
-
-  next = @rotation.moved()
-  @memory.write(gap, @memory.contents[next.gap])
-  @rotation = next
-  @countdown = @pace
 }
 
 // All that a leveller knows apart from its memory, which can't be read without them.
