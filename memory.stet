@@ -17,10 +17,10 @@ pub type Memory<Line: Plain> {
   backup: List<Line?>,  // All none until some place wears out, and from then on like `contents`.
   safe_wear: Count,  // A place with less wear than this can be written with no backup to keep.
 } where contents.size == wear.size, backup.size == wear.size, 1 <= wear.size <= max_places
-  tested claim every writes in @wear { writes <= @endurance }
+  claim every writes in @wear { writes <= @endurance }
 
   // Either no place is worn out and there's no backup, or one is and the backup is up to date.
-  tested claim if @backup[0] is none {
+  claim if @backup[0] is none {
     @safe_wear == @endurance - 1
       and every place in 0..@wear.size { @wear[place] < @endurance and @backup[place] is none }
   } else {
@@ -69,10 +69,10 @@ pub fn Memory.is_worn_out(self, place: Int) -> Bool {
 pub fn Memory.write(edit self, place: Int, value: Line) fails WornOut {
   require 0 <= place < @places()
 
-  tested claim fails == (old @wear[place] == @endurance)
-  tested claim if fails { identical(self, old self) }
-  tested claim @places() == (old self).places() and @endurance == old @endurance
-  tested claim if succeeds {
+  claim fails == (old @wear[place] == @endurance)
+  claim if fails { identical(self, old self) }
+  claim @places() == (old self).places() and @endurance == old @endurance
+  claim if succeeds {
     every other in 0..@places() {
       identical(@contents[other], if other == place { value } else { old @contents[other] })
         and @wear[other] == old @wear[other] + Int(other == place)

@@ -75,26 +75,26 @@ pub inline fn Leveller.write(edit self, line: Int, value: Line) fails NoSuchLine
   spec moves = before.countdown == 1
 
   claim never allocates
-  tested claim @lines() == before.lines() and @pace == before.pace
-  tested claim @memory.endurance == before.memory.endurance
+  claim @lines() == before.lines() and @pace == before.pace
+  claim @memory.endurance == before.memory.endurance
 
   // The line holds the new value, and every other line holds what it did.
-  tested claim if succeeds {
+  claim if succeeds {
     every other in 0..@lines() {
       identical(@held(other), if other == line { value } else { before.held(other) })
     }
   }
 
   // A write is refused only if there's no such line, or a place that it needs is worn out.
-  tested claim succeeds
+  claim succeeds
     == (0 <= line < before.lines()
       and before.has_life(before.rotation.place_of(line))
       and (not moves or before.has_life(before.rotation.gap)))
 
-  tested claim if fails { identical(self, before) }
+  claim if fails { identical(self, before) }
 
   // It wears the line's place once, and the gap once if the gap moves.
-  tested claim if succeeds {
+  claim if succeeds {
     every place in 0..=@lines() {
       @memory.wear[place]
         == before.memory.wear[place]
@@ -103,7 +103,7 @@ pub inline fn Leveller.write(edit self, line: Int, value: Line) fails NoSuchLine
     }
   }
 
-  tested claim if succeeds {
+  claim if succeeds {
     @countdown == (if moves { @pace } else { before.countdown - 1 })
       and @rotation == (if moves { before.rotation.moved() } else { before.rotation })
   }
