@@ -22,4 +22,5 @@
 ## Other rules
 - A write wears its place even if it stores the value that was already there.
 - The gap moves after the write that makes it due, within the same call.
+- If both a line's place and the gap that's due to move are worn out, the refusal names the gap.
 - A refused write doesn't count toward the next move.

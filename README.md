@@ -51,8 +51,23 @@ million visitors without levelling, and 15.8 million with it.
 
     stet build demo/main.stet -o tmp/demo && tmp/demo
 
-test/full_size.stet can be built the same way, and is the benchmark. Fifty million updates over 300
-lines took about 0.15 seconds, whether hammered or scattered.
+## Speed and memory
+bench/main.stet times a turnstile's updates, each of which reads a line, adds one and writes it back.
+
+    stet build bench/main.stet -o tmp/bench && tmp/bench
+
+| 50 million updates over 300 lines, 20 times | Time on a busy server |
+|-|-|
+| `busy`: 64-bit tallies, with eight updates in ten on four lines | 1.9 s |
+| `hammered`: 64-bit tallies, with one line alone | 3.7 s |
+| `wide`: 64-byte lines, in the first run's order | 2.3 s |
+
+A hammered line is slowest because each update waits for the one before it.
+
+`write` stores the line first, and undoes that if the write is refused, which lets the compiler edit
+a wide line where it lies. For the undo, the simulation keeps a private backup of the contents. So a
+place takes a little over twice its line's size, and 8 bytes for its wear. The backup is unused until
+the first place wears out. That write copies every line into it, and later ones take about twice as long.
 
 ## What's proved
 These hold for any number of lines, pace and endurance. The laws about many calls are in proved.stet.
@@ -71,9 +86,9 @@ These hold for any number of lines, pace and endurance. The laws about many call
 The proofs are checked for lines of `Int`. The code only copies a line, and never looks inside it.
 
 **Only tested:** other line types, the spread of wear when several lines are busy, `evenness()` and
-the report's text, the refusal of bad registers, and the speed. Locating a line has no loop, but its
-constant time isn't a proved claim. The tests also compare the package with a plain version that
-keeps a table.
+the report's text, the refusal of bad registers, and the speed (test/full_size.stet). Locating a
+line has no loop, but its constant time isn't a proved claim. The tests also compare the package with
+a plain version that keeps a table.
 
 **Checked at run time,** by a panic, unless your own code proves it: that `lines`, `pace` and
 `endurance` are at least 1, and that a number passed straight to a `Rotation` or a `Memory` is in range.
