@@ -70,7 +70,7 @@ pub fn Memory.write(edit self, place: Int, value: Line) fails WornOut {
   require 0 <= place < @places()
 
   claim fails == (old @wear[place] == @endurance)
-  claim if fails { identical(self, old self) }
+  claim if fails { fails WornOut { place } and identical(self, old self) }
   claim @places() == (old self).places() and @endurance == old @endurance
   claim if succeeds {
     every other in 0..@places() {

@@ -63,7 +63,7 @@ pub fn Leveller.lines(self) -> LineCount { @rotation.lines }
 pub fn Leveller.read(self, line: Int) -> Line fails NoSuchLine {
   claim never allocates
   claim fails == not 0 <= line < @lines()
-  claim if succeeds { identical(result, @held(line)) }
+  claim if succeeds { identical(result, @held(line)) } else { fails NoSuchLine { line } }
 
   if not 0 <= line < @lines() { fail NoSuchLine { line } }
   @memory.contents[@rotation.place_of(line)]
@@ -92,6 +92,19 @@ pub inline fn Leveller.write(edit self, line: Int, value: Line) fails NoSuchLine
       and (not moves or before.has_life(before.rotation.gap)))
 
   claim if fails { identical(self, before) }
+
+  // A refusal names the missing line, or else the worn-out place. If two are, it names the gap.
+  claim if not 0 <= line < before.lines() {
+    fails NoSuchLine { line }
+  } else if fails {
+    fails WornOut { place }
+      and place
+        == if moves and not before.has_life(before.rotation.gap) {
+          before.rotation.gap
+        } else {
+          before.rotation.place_of(line)
+        }
+  }
 
   // It wears the line's place once, and the gap once if the gap moves.
   claim if succeeds {

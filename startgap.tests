@@ -62,6 +62,16 @@ test "a write whose move would copy into a worn-out gap changes nothing" {
   expect tallies == before and tallies.read(0) == 3 and tallies.read(1) == 2
 }
 
+test "if a line's place and the gap are both worn out, the gap is named only when it's due to move" {
+  var memory = Memory<Int>.new(places: 3, blank: 0, endurance: 1)
+  for place in [0, 2] { memory.write(place, 7) }
+
+  (countdown, named) = each((1, 2), (2, 0))
+  var tallies = Leveller<Int>.resume(memory, Registers { start: 0, gap: 2, pace: 2, countdown })
+  expect tallies.write(0, 9) fails WornOut { place: named }
+  expect tallies.write(2, 9) fails NoSuchLine { line: 2 }
+}
+
 expect "{NoSuchLine { line: -1 }}" == "there is no line -1"
 
 fn hammered(lines: LineCount, pace: Pace, line: Int, writes: Int) -> WearReport {
