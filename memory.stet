@@ -56,10 +56,16 @@ pub fn Memory.new(places: Size, blank: Line, endurance: Endurance) -> Memory<Lin
   }
 }
 
-pub fn Memory.places(self) -> Size { @wear.size }
+pub fn Memory.places(self) -> Size {
+  claim result == @contents.size
+
+  @wear.size
+}
 
 pub fn Memory.is_worn_out(self, place: Int) -> Bool {
   require 0 <= place < @places()
+
+  claim result == (@wear[place] == @endurance)
 
   @wear[place] >= @endurance
 }

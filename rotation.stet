@@ -11,7 +11,12 @@ pub type LineCount = Int where 1 <= it < 1 << 48
 pub data Rotation { lines: LineCount, start: Size, gap: Size } where start < lines, gap <= lines
 
 // Each line begins in the place that has its own number, and the gap begins after them all.
-pub fn Rotation.new(lines: LineCount) -> Rotation { Rotation { lines, start: 0, gap: lines } }
+pub fn Rotation.new(lines: LineCount) -> Rotation {
+  claim result.lines == lines and result.gap == lines
+  claim every line in 0..lines { result.place_of(line) == line }
+
+  Rotation { lines, start: 0, gap: lines }
+}
 
 pub fn Rotation.place_of(self, line: Int) -> Size {
   require 0 <= line < @lines

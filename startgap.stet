@@ -48,6 +48,8 @@ pub fn Leveller.new(
 ) -> Leveller<Line> {
   claim result.lines() == lines and result.pace == pace and result.countdown == pace
   claim every line in 0..lines { identical(result.held(line), blank) }
+  claim result.rotation == Rotation.new(lines)
+  claim result.memory.endurance == endurance and every writes in result.memory.wear { writes == 0 }
 
   Leveller {
     memory: Memory<Line>.new(lines + 1, blank, endurance),
@@ -57,7 +59,11 @@ pub fn Leveller.new(
   }
 }
 
-pub fn Leveller.lines(self) -> LineCount { @rotation.lines }
+pub fn Leveller.lines(self) -> LineCount {
+  claim result == @memory.contents.size - 1
+
+  @rotation.lines
+}
 
 // Returns what was last written to the line. Reading causes no wear.
 pub fn Leveller.read(self, line: Int) -> Line fails NoSuchLine {
@@ -144,6 +150,9 @@ BadRegisters is Shown {
 }
 
 pub fn Leveller.registers(self) -> Registers {
+  claim result.start == @rotation.start and result.gap == @rotation.gap
+  claim result.pace == @pace and result.countdown == @countdown
+
   Registers { start: @rotation.start, gap: @rotation.gap, pace: @pace, countdown: @countdown }
 }
 
@@ -151,6 +160,14 @@ pub fn Leveller.registers(self) -> Registers {
 // since older ones may be in range and yet find the wrong lines.
 pub fn Leveller.resume(take memory: Memory<Line>, saved: Registers) -> Leveller<Line>
     fails BadRegisters {
+  // It accepts just the registers that a leveller over so many places can have.
+  spec places = old memory.contents.size
+
+  claim succeeds
+    == (0 <= saved.start < places - 1
+      and 0 <= saved.gap < places
+      and 1 <= saved.countdown <= saved.pace)
+
   claim if succeeds {
     identical(result.memory, old memory) and result.registers() == saved
   }

@@ -123,6 +123,27 @@ test "registers that are out of range are refused" {
   expect Leveller<Int>.resume(memory, bad) fails BadRegisters {}
 }
 
+test "the registers that are accepted are just those that writing can lead to" {
+  lines = each(1..=3)
+  pace = each(1..=3)
+  var tallies = Leveller<Int>.new(lines, blank: 0, endurance: unlimited, pace: pace)
+  var reached = List<Registers>()
+  while not reached.has(tallies.registers()) {
+    reached.push(tallies.registers())
+    tallies.write(0, 1)
+  }
+
+  numbers = [Int.min_value(), -1, 0, 1, 2, 3, 4, Int.max_value()]
+  for start in numbers {
+    for gap in numbers {
+      for countdown in numbers {
+        saved = Registers { start, gap, pace, countdown }
+        expect (Leveller<Int>.resume(tallies.memory, saved) succeeds) == reached.has(saved)
+      }
+    }
+  }
+}
+
 test "a memory with no spare can't be levelled" {
   memory = Memory<Int>.new(places: 1, blank: 0, endurance: 9)
   saved = Registers { start: 0, gap: 0, pace: 1, countdown: 1 }
