@@ -24,6 +24,24 @@ test "a refused write puts back a value that was written after another place wor
   expect memory == before and memory.contents == [3, 4, 0]
 }
 
+test "a refused write puts back none, and a refused none is undone" {
+  values: [Int?; 2] = [none, 5]
+  kept = each(0, 1)
+  place = each(0, 1)
+  var memory = Memory<Int?>.new(places: 2, blank: values[1 - kept], endurance: 1)
+  memory.write(place, values[kept])
+  expect memory.write(place, values[1 - kept]) fails WornOut { place }
+  expect memory.contents[place] == values[kept] and memory.contents[1 - place] == values[1 - kept]
+}
+
+test "a refused write puts back a float bit for bit" {
+  kept = each(-0.0, F64.from_bits(0x7ff8_0000_0000_0000))
+  var memory = Memory<F64>.new(places: 1, blank: 0.0, endurance: 1)
+  memory.write(0, kept)
+  expect memory.write(0, 0.0) fails WornOut { place: 0 }
+  expect memory.contents[0].bits() == kept.bits()
+}
+
 test "memories are equal if their contents and wear are, whichever place wore out first" {
   var a = Memory<Int>.new(places: 3, blank: 0, endurance: each(2, 3, 4)), b = copy a
   for place in [0, 0, 1, 1, 2] { a.write(place, place + 1) }

@@ -3,30 +3,39 @@
 
 must not panic
 
-import ./startgap { Endurance, Leveller, LineCount, Pace, Rotation }
+import ./startgap { Endurance, Leveller, LineCount, Memory, Pace, Rotation }
 
-pub data Update { line: Int, value: Int }
+pub data Update<Line: Plain> { line: Int, value: Line }
+
+// Whether some place is worn out. Until then, every write to a line that exists is accepted.
+pub spec fn has_worn_place<Line: Plain>(leveller: Leveller<Line>) -> Bool {
+  leveller.memory.wear.has(leveller.memory.endurance)
+}
 
 // A line reads back its last write, whatever is then written to other lines or refused.
-pub fn write_then_read(
-  edit leveller: Leveller<Int>,
+pub fn write_then_read<Line: Plain>(
+  edit leveller: Leveller<Line>,
   line: Int,
-  value: Int,
-  later: [Update],
-) -> Int? {
-  claim result is none or result == value
+  value: Line,
+  later: [Update<Line>],
+) -> Line? {
+  claim if result is some(read_back) {
+    identical(read_back, value) and identical(leveller.held(line), value)
+  } else {
+    not 0 <= line < leveller.lines() or has_worn_place(old leveller)
+  }
 
   leveller.write(line, value) catch _ { return none }
   for update in later {
     // The line may be moved, but it takes its value with it.
-    invariant 0 <= line < leveller.lines() and leveller.held(line) == value
+    invariant 0 <= line < leveller.lines() and identical(leveller.held(line), value)
 
     if update.line != line {
       leveller.write(update.line, update.value) catch _ { continue }
     }
   }
 
-  leveller.read(line) catch _ { never }
+  some(leveller.read(line) catch _ { never })
 }
 
 // Makes a lap, from a gap in the last place until it's there again. Every line ends up one place
@@ -50,7 +59,7 @@ pub fn lap(before: Rotation) -> Rotation {
 }
 
 // Whatever is written, the memory takes exactly one extra write for each `pace` that are accepted.
-pub fn count_accepted(edit leveller: Leveller<Int>, updates: [Update]) -> Size {
+pub fn count_accepted(edit leveller: Leveller<Int>, updates: [Update<Int>]) -> Size {
   require leveller.countdown == leveller.pace
 
   claim leveller.memory.wear.sum()
@@ -72,10 +81,34 @@ pub fn count_accepted(edit leveller: Leveller<Int>, updates: [Update]) -> Size {
 }
 
 // A leveller can always be resumed from its own memory and registers, and is then just as it was.
-pub fn power_cycle(leveller: Leveller<Int>) -> Leveller<Int> {
+pub fn power_cycle<Line: Plain>(leveller: Leveller<Line>) -> Leveller<Line> {
   claim succeeds and identical(result, leveller)
 
-  Leveller<Int>.resume(leveller.memory, leveller.registers())
+  Leveller<Line>.resume(leveller.memory, leveller.registers())
+}
+
+pub type Door = shut | open(u8)
+pub data Gate { tally: u64, label: [u8; 4], door: Door, last_ticket: Int?, rate: F64 }
+
+// A generic function is only proved for the types that it's called with. So this makes every call
+// with each kind of line, including those that can be none, as an unused backup is.
+pub fn use_each_kind_of_line(gate: Gate) {
+  make_every_call<Int>(0)
+  make_every_call<u64>(0)
+  make_every_call<F64>(0.0)
+  make_every_call<[u8; 64]>([0; 64])
+  make_every_call<Gate>(gate)
+  make_every_call<Int?>(none)
+  make_every_call<Int??>(none)
+}
+
+fn make_every_call<Line: Plain>(value: Line) {
+  var leveller = power_cycle(Leveller<Line>.new(lines: 1, blank: value, endurance: 1))
+  _ = write_then_read(edit leveller, 0, value, [])
+
+  var memory = Memory<Line>.new(places: 1, blank: value, endurance: 1)
+  if not memory.is_worn_out(0) { memory.write(0, value) }
+  _ = memory.wear_report()
 }
 
 // However long one line of a fresh memory is hammered, no place is ever more than

@@ -109,6 +109,53 @@ test "a memory that was worn before it was levelled has the plain version's resu
   }
 }
 
+// Makes the same writes to both, where the leveller gets `line_of(n)` for the plain version's `n`.
+// It goes on to write every line until all are refused, so that each run has writes to undo.
+fn expect_same_with<Line: Plain + Equal>(life: Life, line_of: fn(Int) -> Line) {
+  Life { lines, pace, endurance, writes } = life
+  var leveller = Leveller<Line>.new(lines, line_of(0), endurance, pace)
+  var model = Model.new(lines, endurance, pace)
+  last_writes = List.filled_by(lines * (lines + 1) * endurance, n => (n % lines, n % 7))
+  for (line, n) in writes.map(((line, n)) => (Int(line), n - 1)) + last_writes {
+    before = leveller
+    outcome = attempt(edit leveller, line, line_of(n))
+    expect outcome == model.write(line, n)
+    if outcome is not :written { expect leveller == before }
+
+    expect leveller.memory.contents == model.places.map(place => line_of(place.value))
+    expect leveller.memory.wear == model.places.map(place => place.wear)
+    for other in 0..lines { expect leveller.read(other) == line_of(model.held(other)) }
+  }
+
+  for line in 0..lines { expect leveller.write(line, line_of(0)) fails WornOut { .. } }
+}
+
+type Life { lines: Few, pace: Few, endurance: Few, writes: List<(AnyLine, Few)> }
+type Door = shut | open(u8)
+data Gate { tally: u64, label: [u8; 3], door: Door, last_ticket: Int? }
+
+fn gate_of(n: Int) -> Gate {
+  Gate {
+    tally: u64(n),
+    label: [u8(n), 0xff, u8(n + 1)],
+    door: if n % 2 == 0 { :shut } else { :open(u8(n)) },
+    last_ticket: if n % 3 == 0 { none } else { n },
+  }
+}
+
+test "lines that are records have the plain version's results" (life: Life) {
+  expect_same_with(life, gate_of)
+}
+
+// None is also the mark of an unused backup, and mustn't be mistaken for it.
+test "lines that can be none have the plain version's results" (life: Life, shift: Few) {
+  expect_same_with<Int?>(life, n => if (n + shift) % 2 == 0 { none } else { n })
+  expect_same_with<Gate?>(life, n => if (n + shift) % 2 == 0 { none } else { gate_of(n) })
+
+  nested: [Bool??; 4] = [none, some(none), some(some(false)), some(some(true))]
+  expect_same_with<Bool??>(life, n => nested[(n + shift) % 4])
+}
+
 // A 64-byte line that holds its tally at both ends.
 fn block_of(tally: Int) -> [Int; 8] { [tally, 1, 2, 3, 4, 5, 6, tally] }
 
