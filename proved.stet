@@ -38,19 +38,27 @@ pub fn write_then_read<Line: Plain>(
   some(leveller.read(line) catch _ { never })
 }
 
-// Makes a lap, from a gap in the last place until it's there again. Every line ends up one place
-// further on, and the last one comes around to the first place.
+// Makes a lap, from wherever the gap is until it's there again. Every line ends up one place
+// further around the ring, not counting the gap.
 pub fn lap(before: Rotation) -> Rotation {
-  require before.gap == before.lines
-
   claim result.lines == before.lines and result.gap == before.gap
   claim every line in 0..before.lines {
-    result.place_of(line) == (before.place_of(line) + 1) % before.lines
+    next = (before.place_of(line) + 1) % (before.lines + 1)
+    result.place_of(line) == (next + Int(next == before.gap)) % (before.lines + 1)
+  }
+
+  // So with the gap in the last place, the last line comes around to the first.
+  claim if before.gap == before.lines {
+    every line in 0..before.lines {
+      result.place_of(line) == (before.place_of(line) + 1) % before.lines
+    }
   }
 
   var rotation = before
   for moves in 0..before.lines {
-    invariant rotation == Rotation { ..before, gap: before.lines - moves }
+    invariant rotation.lines == before.lines
+    invariant distance(before.lines, rotation.gap, before.gap) == moves
+    invariant rotation.start == (before.start + Int(moves > before.gap)) % before.lines
 
     rotation = rotation.moved()
   }
@@ -59,17 +67,24 @@ pub fn lap(before: Rotation) -> Rotation {
 }
 
 // Whatever is written, the memory takes exactly one extra write for each `pace` that are accepted.
+// That includes those that had been counted toward the next move already.
 pub fn count_accepted(edit leveller: Leveller<Int>, updates: [Update<Int>]) -> Size {
-  require leveller.countdown == leveller.pace
+  spec before = old leveller
+  spec counted = before.pace - before.countdown
 
   claim leveller.memory.wear.sum()
-    == (old leveller).memory.wear.sum() + result + result / leveller.pace
+    == before.memory.wear.sum() + result + (counted + result) / before.pace
+
+  claim has_worn_place(leveller)
+    or result == updates.count(update => 0 <= update.line < before.lines())
 
   var accepted = 0
   spec var moves = 0
-  for update in updates {
-    invariant accepted == moves * leveller.pace + leveller.pace - leveller.countdown
-    invariant leveller.memory.wear.sum() == (old leveller).memory.wear.sum() + accepted + moves
+  for done, update in updates {
+    invariant counted + accepted == moves * leveller.pace + leveller.pace - leveller.countdown
+    invariant leveller.memory.wear.sum() == before.memory.wear.sum() + accepted + moves
+    invariant has_worn_place(leveller)
+      or accepted == updates[..done].count(earlier => 0 <= earlier.line < before.lines())
 
     spec is_due = leveller.countdown == 1
     leveller.write(update.line, update.value) catch _ { continue }
