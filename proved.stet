@@ -126,9 +126,48 @@ fn make_every_call<Line: Plain>(value: Line) {
   _ = memory.wear_report()
 }
 
-// However long one line of a fresh memory is hammered, no place is ever more than
-// `lines * pace + 1` writes ahead of another. That doesn't grow, so the wear tends to even.
-pub fn hammer(
+// However long one line is hammered, and whatever came before, no place gains more than
+// `lines * pace + 1` writes on another. That doesn't grow, so the wear tends to even.
+pub fn hammer(edit leveller: Leveller<Int>, line: Int, values: [Int]) {
+  require 0 <= line < leveller.lines()
+
+  spec first = old leveller
+  spec lines = first.lines()
+
+  claim leveller.lines() == lines
+  claim every a in 0..=lines {
+    every b in 0..=lines {
+      added_wear(first, leveller, a) - added_wear(first, leveller, b) <= lines * first.pace + 1
+    }
+  }
+
+  claim values.is_empty() or has_worn_place(leveller) or leveller.held(line) == values.last()
+
+  spec var base = 0
+  for done, value in values {
+    // All places share `base`, and differ only by a part that's bounded.
+    invariant every place in 0..=lines {
+      added_wear(first, leveller, place) == base + uneven_wear(first, leveller, line, place)
+    }
+
+    invariant done == 0 or has_worn_place(leveller) or leveller.held(line) == values[done - 1]
+
+    spec before = leveller.rotation
+    leveller.write(line, value) catch _ { continue }
+
+    // Every place has had one more copy when the gap is back where it began, and one more stay
+    // when the line is.
+    spec base += Int(
+      before.gap != first.rotation.gap and leveller.rotation.gap == first.rotation.gap
+    )
+    spec home = first.rotation.place_of(line)
+    spec is_home = before.place_of(line) != home and leveller.rotation.place_of(line) == home
+    spec base += if is_home { lines * first.pace } else { 0 }
+  }
+}
+
+// So in a fresh memory, no place is ever more than that ahead of another.
+pub fn hammer_fresh(
   lines: LineCount,
   endurance: Endurance,
   pace: Pace,
@@ -145,46 +184,178 @@ pub fn hammer(
   }
 
   var leveller = Leveller<Int>.new(lines, 0, endurance, pace)
-  spec var base = 0
-  for value in values {
-    // All places share `base`, and differ only by a part that's bounded.
-    invariant every place in 0..=lines {
-      leveller.memory.wear[place] == base + uneven_wear(leveller, line, place)
-    }
-
-    spec before = leveller
-    leveller.write(line, value) catch _ { continue }
-
-    // Every place has had one more copy when the gap finishes a lap, and one more stay when the
-    // line is back where it began.
-    spec base += Int(before.rotation.gap == 0 and leveller.rotation.gap != 0)
-    spec is_home =
-      before.rotation.place_of(line) != line and leveller.rotation.place_of(line) == line
-    spec base += if is_home { lines * pace } else { 0 }
-  }
-
+  hammer(edit leveller, line, values)
   leveller
 }
 
-// A place's wear from the gap's unfinished lap, and from the hammered line's unfinished tour of the
-// ring. The line stays in each place for `lines` moves of the gap, but its very first stay was
-// `line` moves shorter.
-spec fn uneven_wear(leveller: Leveller<Int>, line: Int, place: Int) -> Int {
-  require 0 <= line < leveller.lines()
+// Writes the lines in `order` until one is refused, and returns how many weren't. In a *tour* of
+// `lines` laps, every line stays in every place once. So if the mix of lines is steady, a tour
+// costs any place one stay of each line and `lines` copies, whichever lines are the busy ones.
+pub fn write_steadily(
+  edit leveller: Leveller<Int>,
+  order: [Size],
+  least: [Size],
+  most: [Size],
+  place: Size,
+) -> Size {
+  proved require place <= leveller.lines() and every line in order { line < leveller.lines() }
+  proved require is_steady(order, leveller.lines(), leveller.pace, least, most)
 
-  Rotation { lines, gap, .. } = leveller.rotation
-  here = leveller.rotation.place_of(line)
-  stay = lines * leveller.pace
-  writes_left = (distance(lines, here, gap) - 1) * leveller.pace + leveller.countdown
+  spec first = old leveller
+  spec lines = first.lines()
+  spec lap = (lines + 1) * first.pace
+
+  claim leveller.lines() == lines
+  claim result == order.size or (result < order.size and has_worn_place(leveller))
+
+  // The slack is for the unfinished tours at each end, and doesn't grow.
+  claim added_wear(first, leveller, place) >= (result / (lines * lap) - 1) * (least.sum() + lines)
+  claim added_wear(first, leveller, place) <= (result / (lines * lap) + 2) * (most.sum() + lines)
+
+  // The lines come to a place in falling order, so count a tour each time that line 0 leaves.
+  spec var tours = 0
+  var done = 0
+  while done < order.size {
+    spec tenant = tenant_of(leveller.rotation, place)
+    spec so_far = stay_so_far(leveller, place)
+    spec from_stay = if so_far < 0 {
+      0
+    } else {
+      1 + order[max(0, done - so_far)..done].count_of(tenant)
+    }
+
+    invariant 0 <= done <= order.size
+    invariant tour_so_far(first, place) + done
+      == tours * (lines * lap) + tour_so_far(leveller, place)
+    invariant added_wear(first, leveller, place)
+      <= tours * stays_from(most, 0) + stays_from(most, tenant + 1) + from_stay
+    invariant added_wear(first, leveller, place)
+      >= (tours - 1) * stays_from(least, 0)
+        + if so_far > done {
+          stays_from(least, tenant)
+        } else {
+          stays_from(least, tenant + 1) + from_stay
+        }
+
+    spec before = leveller
+    leveller.write(order[done], done) catch _ { break }
+    spec leaves = so_far == lines * first.pace - 1
+    prove stay_so_far(leveller, place) == if leaves { -first.pace } else { so_far + 1 }
+    prove tenant_of(leveller.rotation, place)
+      == if not leaves { tenant } else if tenant == 0 { lines - 1 } else { tenant - 1 }
+    prove added_wear(before, leveller, place)
+      == Int(so_far == -1) + Int(so_far >= 0 and order[done] == tenant)
+    prove stays_from(most, tenant) == stays_from(most, tenant + 1) + most[tenant] + 1
+    prove stays_from(least, tenant) == stays_from(least, tenant + 1) + least[tenant] + 1
+    prove stays_from(most, lines) == 0 and stays_from(least, lines) == 0
+    prove if so_far >= 0 {
+      order[max(0, done - so_far)..done + 1].count_of(tenant)
+        == from_stay - 1 + Int(order[done] == tenant)
+    }
+
+    prove if leaves {
+      order[max(0, done - so_far)..done + 1].count_of(tenant) <= most[tenant]
+    }
+
+    prove if leaves and so_far <= done {
+      order[max(0, done - so_far)..done + 1].count_of(tenant) >= least[tenant]
+    }
+
+    done += 1
+    spec tours += Int(tenant == 0 and leaves)
+  }
+
+  spec tenant = tenant_of(leveller.rotation, place)
+  spec so_far = stay_so_far(leveller, place)
+  spec whole = done / (lines * lap)
+  prove whole <= tours <= whole + 1
+  prove stays_from(most, 0) == most.sum() + lines and stays_from(least, 0) == least.sum() + lines
+  prove stays_from(most, tenant) == stays_from(most, tenant + 1) + most[tenant] + 1
+  prove if so_far >= 0 {
+    order[max(0, done - so_far)..done].count_of(tenant)
+      <= order[max(0, done - lines * first.pace)..done].count_of(tenant)
+      <= most[tenant]
+  }
+
+  prove added_wear(first, leveller, place) <= (tours + 1) * stays_from(most, 0)
+  prove added_wear(first, leveller, place) >= (tours - 1) * stays_from(least, 0)
+  prove (tours + 1) * stays_from(most, 0) <= (whole + 2) * stays_from(most, 0)
+  prove (tours - 1) * stays_from(least, 0) >= (whole - 1) * stays_from(least, 0)
+  done
+}
+
+// In any `lines * pace` writes in a row, a line is written from `least[line]` to `most[line]`
+// times.
+pub spec fn is_steady(order: [Size], lines: Int, pace: Int, least: [Size], most: [Size]) -> Bool {
+  least.size == lines and most.size == lines and every line in 0..lines {
+    every to in 0..=order.size {
+      from = to - lines * pace
+      writes = order[min(to, max(0, from))..to].count_of(line)
+      writes <= most[line] and (from < 0 or writes >= least[line])
+    }
+  }
+}
+
+// The wear from one stay of each line from `line` on, with the copy that brings it in.
+spec fn stays_from(writes: [Size], line: Int) -> Int {
+  require 0 <= line <= writes.size
+
+  claim 0 <= result <= writes.sum() + writes.size
+
+  writes[line..].sum() + writes.size - line
+}
+
+// The line that's in a place, or for the gap, the one that comes next.
+spec fn tenant_of(rotation: Rotation, place: Int) -> Int {
+  require 0 <= place <= rotation.lines
+
+  claim 0 <= result < rotation.lines
+  claim place == rotation.gap or rotation.place_of(result) == place
+
+  line = place - Int(place >= rotation.gap) - rotation.start
+  if line < 0 { line + rotation.lines } else { line }
+}
+
+// How many writes there have been since line 0 last left a place.
+spec fn tour_so_far(leveller: Leveller<Int>, place: Int) -> Int {
+  require 0 <= place <= leveller.lines()
+
+  claim 0 <= result < leveller.lines() * ((leveller.lines() + 1) * leveller.pace)
+
+  laps = leveller.lines() - 1 - tenant_of(leveller.rotation, place)
+  laps * ((leveller.lines() + 1) * leveller.pace) + leveller.pace + stay_so_far(leveller, place)
+}
+
+pub spec fn added_wear(first: Leveller<Int>, now: Leveller<Int>, place: Int) -> Int {
+  require first.lines() == now.lines(), 0 <= place <= now.lines()
+
+  now.memory.wear[place] - first.memory.wear[place]
+}
+
+// A place's wear since `first` from the gap's unfinished lap, and from the hammered line's
+// unfinished tour of the ring. Part of the line's first stay was over before the hammering began.
+spec fn uneven_wear(first: Leveller<Int>, now: Leveller<Int>, line: Int, place: Int) -> Int {
+  require first.lines() == now.lines(), 0 <= line < now.lines()
+
+  Rotation { lines, gap, .. } = first.rotation
+  home = first.rotation.place_of(line)
+  here = now.rotation.place_of(line)
+  from_lap = Int(distance(lines, place, gap) < distance(lines, now.rotation.gap, gap))
   from_tour = if place == here {
-    stay - writes_left
-  } else if distance(lines, line, place) < distance(lines, line, here) {
-    stay
+    stay_so_far(now, here)
+  } else if distance(lines, home, place) < distance(lines, home, here) {
+    lines * first.pace
   } else {
     0
   }
 
-  Int(place > gap) + from_tour - if place == line { line * leveller.pace } else { 0 }
+  from_lap + from_tour - if place == home { stay_so_far(first, home) } else { 0 }
+}
+
+// A line stays in a place for `lines * pace` writes, and this is how many of those are over. For
+// the gap it's negative, and counts up to the next stay.
+spec fn stay_so_far(leveller: Leveller<Int>, place: Int) -> Int {
+  distance(leveller.lines(), leveller.rotation.gap, place) * leveller.pace - leveller.countdown
 }
 
 // How many steps forward around the ring lead from one place to another.

@@ -95,6 +95,24 @@ test "over many laps, a hammered tally's wear is nearly even, for few extra writ
   expect report.total == 110_003
 }
 
+test "a tally that gets busy after a restart adds nearly even wear, and its bound is reached" {
+  var used = Leveller<Int>.new(lines: 4, blank: 0, endurance: unlimited, pace: 3)
+  earlier = each(0..60)
+  for n in 0..earlier { used.write(n * n % 4, n) }
+
+  var tallies = Leveller<Int>.resume(used.memory, used.registers()), widest = 0
+  for n in 0..200 {
+    tallies.write(2, n)
+    added = List.filled_by(5, at => tallies.memory.wear[at] - used.memory.wear[at]).sorted()
+    widest = max(widest, added[4] - added[0])
+  }
+
+  // If the gap starts just behind the line, the two visit the places in opposite orders, so a place
+  // that's a stay ahead of another is never a copy ahead too.
+  starts_behind = (used.rotation.gap + 1) % 5 == used.rotation.place_of(2)
+  expect widest == 4 * 3 + Int(not starts_behind)
+}
+
 test "a turnstile that restarts after every write levels as one that never does" {
   var steady = Leveller<Int>.new(lines: 3, blank: 0, endurance: unlimited, pace: 4)
   var restarted = copy steady
