@@ -296,6 +296,23 @@ pub spec fn is_steady(order: [Size], lines: Int, pace: Int, least: [Size], most:
   }
 }
 
+// Even a writer who aims at one place can only give it a whole stay of each line that they use. So
+// the law above covers any order, and with `k` busy lines a tour costs a place at most `k` stays.
+pub proof fn any_order_has_bounds(
+  order: [Size],
+  lines: LineCount,
+  pace: Pace,
+  least: [Size],
+  most: [Size],
+) {
+  require least.size == lines, most.size == lines
+  require every line in 0..lines {
+    least[line] == 0 and most[line] == if order.has(line) { lines * pace } else { 0 }
+  }
+
+  claim is_steady(order, lines, pace, least, most)
+}
+
 // The wear from one stay of each line from `line` on, with the copy that brings it in.
 spec fn stays_from(writes: [Size], line: Int) -> Int {
   require 0 <= line <= writes.size

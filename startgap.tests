@@ -1,3 +1,5 @@
+import random
+
 const unlimited = Int.max_value()
 
 test "lines start blank, and read back what was last written" {
@@ -111,6 +113,31 @@ test "a tally that gets busy after a restart adds nearly even wear, and its boun
   // that's a stay ahead of another is never a copy ahead too.
   starts_behind = (used.rotation.gap + 1) % 5 == used.rotation.place_of(2)
   expect widest == 4 * 3 + Int(not starts_behind)
+}
+
+test "several busy lines in a steady mix wear exactly evenly in each tour" {
+  // Each pattern's length divides a stay, which is 6 * 10 writes.
+  patterns: List<List<Int>> = [[0, 5], [1, 1, 2], [4, 0, 4, 3, 4], [0, 1, 2, 3, 4, 5]]
+  pattern = patterns[each(0..4)]
+  var tallies = Leveller<Int>.new(lines: 6, blank: 0, endurance: unlimited, pace: 10)
+  for tours in 1..=3 {
+    for n in 0..6 * 7 * 10 { tallies.write(pattern[n % pattern.size], n) }
+    expect tallies.memory.wear == List.filled(7, tours * (6 * 10 + 6))
+  }
+}
+
+test "several busy lines in a random order wear nearly evenly" {
+  var rng = random.new(each(1..=5))
+  var tallies = Leveller<Int>.new(lines: 16, blank: 0, endurance: unlimited, pace: 10)
+  for n in 0..100_003 { tallies.write([3, 3, 3, 4, 4, 15][rng.below(6)], n) }
+  expect tallies.memory.wear_report().evenness() > 0.97
+}
+
+// This is Start-Gap's own limit, and the reason that the law on busy lines asks for a steady mix.
+test "two busy lines that take turns in step with the gap wear unevenly" {
+  var tallies = Leveller<Int>.new(lines: 3, blank: 0, endurance: unlimited, pace: 1)
+  for n in 0..12_000 { tallies.write([0, 2][n / 3 % 2], n) }
+  expect tallies.memory.wear == [8000, 4000, 8000, 4000]
 }
 
 test "a turnstile that restarts after every write levels as one that never does" {
