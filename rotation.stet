@@ -12,6 +12,7 @@ pub data Rotation { lines: LineCount, start: Size, gap: Size } where start < lin
 
 // Each line begins in the place that has its own number, and the gap begins after them all.
 pub fn Rotation.new(lines: LineCount) -> Rotation {
+  claim never allocates  // A mapping table would have to.
   claim result.lines == lines and result.gap == lines
   claim every line in 0..lines { result.place_of(line) == line }
 
@@ -34,6 +35,7 @@ pub fn Rotation.place_of(self, line: Int) -> Size {
 // Returns the counters after one move. The new gap is the place just before the old one in the
 // ring, so the caller has to copy that place into the old gap.
 pub fn Rotation.moved(self) -> Rotation {
+  claim never allocates
   claim result.lines == @lines and result.gap != @gap
 
   // The line that was copied is found in the old gap, and no other line has moved.

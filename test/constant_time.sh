@@ -1,0 +1,43 @@
+#!/bin/sh
+# Checks that an update does no more work in a large memory than in a small one. It counts
+# instructions, which unlike times don't depend on the caches or on how busy the machine is.
+set -e
+
+if ! command -v valgrind >/dev/null; then
+  echo "valgrind is needed to count instructions" >"${SKIP_FILE:-/dev/stderr}"
+  exit 0
+fi
+
+stet build bench/count.stet --quiet -o tmp/count
+
+instructions() {
+  timeout 120 valgrind --quiet --tool=callgrind --callgrind-out-file=tmp/count.out \
+    tmp/count "$@" >/dev/null || { echo "count $* failed or took too long" >&2; exit 1; }
+  sed -n 's/^summary: //p' tmp/count.out
+}
+
+# The difference between two runs leaves out the cost of making the memory.
+per_update() {
+  short=$(instructions "$@" 100000) && long=$(instructions "$@" 200000) || exit 1
+  echo $(((long - short) / 100000))
+}
+
+check() {
+  kind=$1 pace=$2
+  small=$(per_update "$kind" 30 "$pace")
+  for lines in 300 300000; do
+    large=$(per_update "$kind" "$lines" "$pace")
+    echo "$kind, pace $pace: $small instructions an update for 30 lines, and $large for $lines"
+
+    # The size does change how often some branches are taken, such as the one that ends a lap.
+    [ "$large" -gt 0 ] && [ "$large" -le $((small + 2)) ] || exit 1
+  done
+}
+
+check tallies 100
+check tallies 1
+check wide 100
+check wide 1
+
+# This pace keeps the gap away from the worn-out place, where it would refuse every write.
+check worn 10000
