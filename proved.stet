@@ -56,7 +56,6 @@ pub fn lap(before: Rotation) -> Rotation {
 
   var rotation = before
   for moves in 0..before.lines {
-    invariant rotation.lines == before.lines
     invariant distance(before.lines, rotation.gap, before.gap) == moves
     invariant rotation.start == (before.start + Int(moves > before.gap)) % before.lines
 
@@ -80,11 +79,9 @@ pub fn count_accepted(edit leveller: Leveller<Int>, updates: [Update<Int>]) -> S
 
   var accepted = 0
   spec var moves = 0
-  for done, update in updates {
+  for update in updates {
     invariant counted + accepted == moves * leveller.pace + leveller.pace - leveller.countdown
     invariant leveller.memory.wear.sum() == before.memory.wear.sum() + accepted + moves
-    invariant has_worn_place(leveller)
-      or accepted == updates[..done].count(earlier => 0 <= earlier.line < before.lines())
 
     spec is_due = leveller.countdown == 1
     leveller.write(update.line, update.value) catch _ { continue }
@@ -144,13 +141,11 @@ pub fn hammer(edit leveller: Leveller<Int>, line: Int, values: [Int]) {
   claim values.is_empty() or has_worn_place(leveller) or leveller.held(line) == values.last()
 
   spec var base = 0
-  for done, value in values {
+  for value in values {
     // All places share `base`, and differ only by a part that's bounded.
     invariant every place in 0..=lines {
       added_wear(first, leveller, place) == base + uneven_wear(first, leveller, line, place)
     }
-
-    invariant done == 0 or has_worn_place(leveller) or leveller.held(line) == values[done - 1]
 
     spec before = leveller.rotation
     leveller.write(line, value) catch _ { continue }
@@ -227,6 +222,9 @@ pub fn write_steadily(
     invariant 0 <= done <= order.size
     invariant tour_so_far(first, place) + done
       == tours * (lines * lap) + tour_so_far(leveller, place)
+
+    // The wear is from whole tours, this tour's finished stays, and this stay. The lower bound
+    // gives up one tour, since the first may have begun before these writes did.
     invariant added_wear(first, leveller, place)
       <= tours * stays_from(most, 0) + stays_from(most, tenant + 1) + from_stay
     invariant added_wear(first, leveller, place)
@@ -239,12 +237,16 @@ pub fn write_steadily(
 
     spec before = leveller
     leveller.write(order[done], done) catch _ { break }
+
+    // The place is worn by the copy that brings its tenant in, and then by that line's writes.
     spec leaves = so_far == lines * first.pace - 1
     prove stay_so_far(leveller, place) == if leaves { -first.pace } else { so_far + 1 }
     prove tenant_of(leveller.rotation, place)
       == if not leaves { tenant } else if tenant == 0 { lines - 1 } else { tenant - 1 }
     prove added_wear(before, leveller, place)
       == Int(so_far == -1) + Int(so_far >= 0 and order[done] == tenant)
+
+    // When the tenant leaves, its stay joins the finished ones, and has to be within its bounds.
     prove stays_from(most, tenant) == stays_from(most, tenant + 1) + most[tenant] + 1
     prove stays_from(least, tenant) == stays_from(least, tenant + 1) + least[tenant] + 1
     prove stays_from(most, lines) == 0 and stays_from(least, lines) == 0
@@ -265,6 +267,7 @@ pub fn write_steadily(
     spec tours += Int(tenant == 0 and leaves)
   }
 
+  // An unfinished tour costs between nothing and a whole one.
   spec tenant = tenant_of(leveller.rotation, place)
   spec so_far = stay_so_far(leveller, place)
   spec whole = done / (lines * lap)
