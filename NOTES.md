@@ -9,13 +9,18 @@
   a line. Moving the gap "every so many writes" takes a count of its own, which locates nothing.
 - **What does a worn-out place do?** The spec doesn't say. It refuses writes and keeps what it holds,
   so that no tally is lost silently.
+- **Should several busy tallies wear evenly in any order?** The spec promises it for one hammered
+  tally. Start-Gap's fixed rotation can't for several: of three lines, two that take turns every
+  `lines * pace` writes can wear half of the places twice as fast as the rest. It's taken to be enough
+  that a steady mix wears evenly.
 
 ## Rules that must always hold
 1. Every line reads back what was last written to it, even as the gap wraps around.
 2. No two lines share a place, and no line sits in the gap.
 3. Each full lap of the gap shifts all the data by one place.
 4. Levelling costs one extra write for every `pace` writes, and no more.
-5. Over many laps, a hammered tally wears all the places nearly evenly.
+5. Over many laps, a hammered tally, or a steady mix of busy ones, adds nearly the same wear to every
+   place, even in a memory that's already in use.
 6. A write that is refused changes nothing, and no place is written more often than it can survive.
 7. Finding a line takes constant time and no table, so tens of millions of updates take seconds at most.
 

@@ -43,7 +43,8 @@ to move and its place is worn out, all writes are refused.
 
 **Choosing a pace.** A hammered line stays in each place for `lines * pace` writes, so keep that well
 below the endurance. It takes `lines + 1` such stays to visit every place. The rotation is
-predictable, so it's no defence against a writer who aims at one place on purpose.
+predictable, so it's no defence against a writer who aims at one place on purpose, or against busy
+lines that happen to take turns in step with those stays.
 
 ## The demo
 demo/main.stet runs a turnstile until its memory wears out, and draws the wear. It counts 1.1
@@ -70,25 +71,56 @@ place takes a little over twice its line's size, and 8 bytes for its wear. The b
 the first place wears out. That write copies every line into it, and later ones take about twice as long.
 
 ## What's proved
-These hold for any number of lines, pace and endurance. The laws about many calls are in proved.stet.
+These hold for any number of lines, pace and endurance, and from any state that a leveller can be in,
+including after a restart. The laws about many calls are in proved.stet.
+
+**The data**
+- A new leveller's lines are blank. Its memory is unworn, and has the endurance that was asked for.
 - A line reads back what was last written to it, whatever is written elsewhere and wherever the gap goes.
 - No two lines share a place, and none sits in the gap.
-- A lap of the gap moves every line on by one place, and the last comes around to the first.
-- There is exactly one extra write for each `pace` writes that are accepted.
-- However long one line of a fresh memory is hammered, no two places differ in wear by more than
-  `lines * pace + 1` writes.
-- A write is refused only if its line doesn't exist or a place that it needs is worn out, and then
-  nothing changes. No place is written more often than its endurance.
-- The report's least, most and total wear are right.
+- A lap of the gap, from wherever it is, moves every line one place on around the ring, not counting the gap.
 - A leveller that's resumed from its own memory and registers is just as it was.
-- `read` and `write` never panic or allocate.
 
-The proofs are checked for lines of `Int`. The code only copies a line, and never looks inside it.
+**Refusals**
+- A read or a write of a line that doesn't exist fails with `NoSuchLine`, which names that line. No
+  other read fails.
+- Any other write fails just when a place that it needs is worn out, with a `WornOut` that names that
+  place, or the gap if there are two.
+- A refused write changes nothing, and no place is written more often than its endurance.
+- `resume` accepts its registers just when `0 <= start < lines`, `0 <= gap <= lines` and
+  `1 <= countdown <= pace`, where `lines` is one less than the memory's places.
+- `read` and `write` never panic or allocate. Making or moving a `Rotation` allocates nothing either.
 
-**Only tested:** other line types, the spread of wear when several lines are busy, `evenness()` and
-the report's text, the refusal of bad registers, and the speed (test/full_size.stet). Locating a
-line has no loop, but its constant time isn't a proved claim. The tests also compare the package with
-a plain version that keeps a table.
+**Wear**
+- There is exactly one extra write for each `pace` writes that are accepted, including those that the
+  countdown had already counted.
+- However long one line alone is hammered, the wear that this adds to any two places differs by at most
+  `lines * pace + 1` writes. Wear that was uneven before isn't evened out.
+- Several busy lines wear the places as evenly as their mix is steady. Call `lines * pace` writes in a
+  row a *stay*, and `lines + 1` stays a *tour*. Take the fewest and the most writes that each line gets
+  in any stay, and add them up over the lines as `least` and `most`. Until a write is refused, a run with
+  `t` whole tours adds between `(t - 1) * (least + lines)` and `(t + 2) * (most + lines)` to every place.
+  So in the long run a fixed mix wears evenly, and `k` lines in the worst order give a place at most
+  `k` times its share.
+- The report's least, most and total wear are right.
+
+**Where the proofs stop.** The claims on each call, reading back and restarting are proved for lines of
+`Int`, `u64`, `F64`, `[u8; 64]`, `Int?`, `Int??` and a record with mixed fields. The three laws on the
+wear from many writes are proved for `Int` lines. The code only copies a line, and never looks inside
+it. Nothing is promised about registers that are stale, or a power cut in the middle of a write.
+
+**Only tested**
+- Constant time. test/constant_time.sh checks that an update takes as few instructions, give or take
+  two, with 300,000 lines as with 30. It's skipped if there's no valgrind. It leaves out the one write
+  that wears out the first place, which copies every line.
+- The speed. test/full_size.sh allows 1.5 s for 50 million updates of tallies or 64-byte lines, over 30
+  to 3,000 lines. Scattered over 30 or 300, wide lines may take three times as long as tallies.
+- That a random mix of busy lines wears nearly evenly. The proved bounds go by its most unusual stays,
+  so they're much wider.
+- `evenness()`, and the text of the report and of `NoSuchLine` and `WornOut`.
+
+The tests also compare the package with a plain version that keeps a table, to the end of the memory's
+life, on numbers, arrays, records and lines that can be `none`.
 
 **Checked at run time,** by a panic, unless your own code proves it: that `lines`, `pace` and
 `endurance` are at least 1, and that a number passed straight to a `Rotation` or a `Memory` is in range.
