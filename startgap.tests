@@ -97,6 +97,17 @@ test "over many laps, a hammered tally's wear is nearly even, for few extra writ
   expect report.total == 110_003
 }
 
+test "by default, a hammered tally doesn't ruin its place while the rest are fresh" {
+  var tallies = Leveller<Int>.new(lines: 300, blank: 0, endurance: 10_000)
+  loop {
+    tallies.write(0, tallies.read(0) + 1) catch _ { break }
+  }
+
+  report = tallies.memory.wear_report()
+  expect report.most == 10_000 and report.least >= 9000
+  expect tallies.read(0) > 2_000_000
+}
+
 test "a tally that gets busy after a restart adds nearly even wear, and its bound is reached" {
   var used = Leveller<Int>.new(lines: 4, blank: 0, endurance: unlimited, pace: 3)
   earlier = each(0..60)
