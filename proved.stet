@@ -183,6 +183,32 @@ pub fn hammer_fresh(
   leveller
 }
 
+// That bound says nothing if it's more than the endurance. So with the default pace, a hammered
+// line can't wear out a place until every other has had about nine tenths of its writes. Even the
+// fastest pace has stays of `lines` writes, so that much may be left over in any case.
+pub fn hammer_by_default(
+  lines: LineCount,
+  endurance: Endurance,
+  line: Int,
+  values: [Int],
+) -> Leveller<Int> {
+  require 0 <= line < lines
+
+  claim result.lines() == lines
+  claim if has_worn_place(result) {
+    every place in 0..=lines {
+      endurance - result.memory.wear[place] <= max(endurance / 10, lines) + 1
+    }
+  }
+
+  // It doesn't get there by moving the gap more often than it has to.
+  claim result.pace == 100 or (result.pace < 100 and lines * (result.pace + 1) > endurance / 10)
+
+  var leveller = Leveller<Int>.new(lines, 0, endurance)
+  hammer(edit leveller, line, values)
+  leveller
+}
+
 // Writes the lines in `order` until one is refused, and returns how many weren't. In a *tour* of
 // `lines` laps, every line stays in every place once. So if the mix of lines is steady, a tour
 // costs any place one stay of each line and `lines` copies, whichever lines are the busy ones.
