@@ -1,6 +1,10 @@
 # Notes
 
 ## Open questions
+- **Which comes first in a short-lived memory, even wear or few extra writes?** With an endurance
+  below `1000 * lines`, Start-Gap can't promise both. The default pace puts even wear first, and so
+  adds up to one write for each write. That shortens the life of a memory that has no busy line, by
+  as much as half. The alternative is a fixed 1%, with which a busy tally can ruin its place unmoved.
 - **Where do the counters live when the power is off?** The spec gives the memory one spare line and
   no room for them, and saving them in a line would wear that line out. They are kept outside the
   memory, as a controller's registers would be, and the firmware saves them and hands them back. A
@@ -20,7 +24,8 @@
 3. Each full lap of the gap shifts all the data by one place.
 4. Levelling costs one extra write for every `pace` writes, and no more.
 5. Over many laps, a hammered tally, or a steady mix of busy ones, adds nearly the same wear to every
-   place, even in a memory that's already in use.
+   place, even in a memory that's already in use. The default pace is quick enough for that to happen
+   within the memory's life, unless no pace is.
 6. A write that is refused changes nothing, and no place is written more often than it can survive.
 7. Finding a line takes constant time and no table, so tens of millions of updates take seconds at most.
 

@@ -31,7 +31,7 @@ any plain record.
 
 | Call | What it does |
 |-|-|
-| `Leveller<Line>.new(lines, blank, endurance, pace)` | Makes a fresh memory of `lines + 1` places that each survive `endurance` writes. `pace` is 100 if left out, which adds 1% more writes. |
+| `Leveller<Line>.new(lines, blank, endurance, pace)` | Makes a fresh memory of `lines + 1` places that each survive `endurance` writes. `pace` is `default_pace(lines, endurance)` if left out. |
 | `read(line)` | Returns the line's last value, or fails with `NoSuchLine`. |
 | `write(line, value)` | Stores it, and moves the gap if that's due. It fails with `NoSuchLine` or `WornOut`, and then changes nothing. |
 | `memory.wear_report()` | Gives the `least`, `most` and `total` wear, and `evenness()`, which is the mean divided by the worst. `memory.wear` has each place's count. |
@@ -41,10 +41,17 @@ any plain record.
 `WornOut` marks the end of the memory's life. Every line can still be read, but once the gap is due
 to move and its place is worn out, all writes are refused.
 
-**Choosing a pace.** A hammered line stays in each place for `lines * pace` writes, so keep that well
-below the endurance. It takes `lines + 1` such stays to visit every place. The rotation is
-predictable, so it's no defence against a writer who aims at one place on purpose, or against busy
-lines that happen to take turns in step with those stays.
+**Choosing a pace.** A hammered line stays in each place for `lines * pace` writes, and takes
+`lines + 1` such stays to visit every place. If one stay is more than the endurance, the line can
+ruin its place before it's ever moved.
+
+The default is 100, which adds 1% more writes. If the endurance is below `1000 * lines`, it's the
+slowest pace that keeps a stay within a tenth of the endurance, or 1 if none does. So 300 lines that
+survive 10,000 writes get a pace of 3, which adds a third more writes, and a hammered tally counts
+to 2.2 million where a pace of 100 would stop it at 10,000. A pace that you give is used as it is.
+
+The rotation is predictable, so it's no defence against a writer who aims at one place on purpose, or
+against busy lines that happen to take turns in step with the stays.
 
 ## The demo
 demo/main.stet runs a turnstile until its memory wears out, and draws the wear. It counts 1.1
@@ -96,6 +103,8 @@ including after a restart. The laws about many calls are in proved.stet.
   countdown had already counted.
 - However long one line alone is hammered, the wear that this adds to any two places differs by at most
   `lines * pace + 1` writes. Wear that was uneven before isn't evened out.
+- With the default pace and a fresh memory, a hammered line doesn't wear out any place until every
+  place is within `max(endurance / 10, lines) + 1` writes of its end.
 - Several busy lines wear the places as evenly as their mix is steady. Call `lines * pace` writes in a
   row a *stay*, and `lines + 1` stays a *tour*. Take the fewest and the most writes that each line gets
   in any stay, and add them up over the lines as `least` and `most`. Until a write is refused, a run with
@@ -105,7 +114,7 @@ including after a restart. The laws about many calls are in proved.stet.
 - The report's least, most and total wear are right.
 
 **Where the proofs stop.** The claims on each call, reading back and restarting are proved for lines of
-`Int`, `u64`, `F64`, `[u8; 64]`, `Int?`, `Int??` and a record with mixed fields. The three laws on the
+`Int`, `u64`, `F64`, `[u8; 64]`, `Int?`, `Int??` and a record with mixed fields. The laws on the
 wear from many writes are proved for `Int` lines. The code only copies a line, and never looks inside
 it. Nothing is promised about registers that are stale, or a power cut in the middle of a write.
 

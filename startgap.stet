@@ -23,8 +23,11 @@ pub type Rotation = rotation.Rotation
 // How many writes there are to each move of the gap.
 pub type Pace = Int where it >= 1
 
-// This adds one write in a hundred.
-pub const default_pace: Pace = 100
+// A hammered line stays in each place for `lines * pace` writes. This is 100, which adds one write
+// in a hundred, unless such a stay would use up more than a tenth of a place's life.
+pub fn default_pace(lines: LineCount, endurance: Endurance) -> Pace {
+  (endurance / 10 / lines).clamp(1, 100)
+}
 
 pub type Leveller<Line: Plain> {
   pub readonly memory: Memory<Line>,
@@ -39,23 +42,26 @@ NoSuchLine is Shown {
   fn text(self) -> LogLine { "there is no line {@line}" }
 }
 
-// Makes a leveller over a fresh memory of `lines + 1` places. Every line starts as `blank`.
+// Makes a leveller over a fresh memory of `lines + 1` places. Every line starts as `blank`. If
+// there's no `pace`, it takes `default_pace(lines, endurance)`.
 pub fn Leveller.new(
   lines: LineCount,
   blank: Line,
   endurance: Endurance,
-  pace: Pace = default_pace,
+  pace: Pace? = none,
 ) -> Leveller<Line> {
-  claim result.lines() == lines and result.pace == pace and result.countdown == pace
+  claim result.lines() == lines and result.countdown == result.pace
+  claim result.pace == (pace else default_pace(lines, endurance))
   claim every line in 0..lines { identical(result.held(line), blank) }
   claim result.rotation == Rotation.new(lines)
   claim result.memory.endurance == endurance and every writes in result.memory.wear { writes == 0 }
 
+  chosen = pace else default_pace(lines, endurance)
   Leveller {
     memory: Memory<Line>.new(lines + 1, blank, endurance),
     rotation: Rotation.new(lines),
-    pace,
-    countdown: pace,
+    pace: chosen,
+    countdown: chosen,
   }
 }
 

@@ -37,6 +37,20 @@ test "by default the gap moves on the hundredth write" {
   expect tallies.read(3) == 100
 }
 
+test "the default pace is quicker where a stay would take over a tenth of a place's life" {
+  (lines, endurance, pace) = each(
+    (300, unlimited, 100),
+    (300, 300_000, 100),
+    (300, 299_999, 99),
+    (300, 10_000, 3),
+    (300, 5999, 1),
+    (300, 1, 1),
+  )
+
+  expect Leveller<Int>.new(lines, 0, endurance).pace == pace
+  expect Leveller<Int>.new(lines, 0, endurance, pace: 250).pace == 250
+}
+
 test "a line that doesn't exist is refused, even the spare's number" {
   line = each(-1, 3, 4, Int.min_value(), Int.max_value())
   fresh = Leveller<Int>.new(lines: 3, blank: 0, endurance: 100, pace: 1)
@@ -47,7 +61,7 @@ test "a line that doesn't exist is refused, even the spare's number" {
 }
 
 test "a line in a worn-out place can still be read, and the others written" {
-  var tallies = Leveller<Int>.new(lines: 2, blank: 0, endurance: 2)
+  var tallies = Leveller<Int>.new(lines: 2, blank: 0, endurance: 2, pace: 100)
   tallies.write(0, 1)
   tallies.write(0, 2)
   expect tallies.write(0, 3) fails WornOut { place: 0 }

@@ -87,7 +87,7 @@ fn check_speed(load: Load) -> (Duration, Duration) {
 
 // Only an optimized build edits a wide line in place, so this is where undoing that edit is tried.
 fn check_end_of_life() {
-  var blocks = Leveller<[u8; 64]>.new(lines: 300, blank: block_of(0), endurance: 200)
+  var blocks = Leveller<[u8; 64]>.new(lines: 300, blank: block_of(0), endurance: 200, pace: 100)
   var expected = List.filled(300, u64(0)), refusals = 0
   for line in scattered(300) {
     add_one(edit blocks, line) catch _ {

@@ -1,13 +1,13 @@
 // Times a turnstile's updates, each of which reads a line, adds one to a tally in it and writes it
 // back. Give it the names of the runs to make. With none it makes busy, hammered and wide.
 import random
-import startgap { Leveller, LineCount, Memory, Pace, Registers, WearReport, default_pace }
+import startgap { Leveller, LineCount, Memory, Pace, Registers, WearReport }
 
 const repeats = 20
 const endurance = 1_000_000
 const busy_lines = [7, 42, 150, 299]
 
-type Load { lines: LineCount = 300, pace: Pace = default_pace, updates: Int = 50_000_000 }
+type Load { lines: LineCount = 300, pace: Pace? = none, updates: Int = 50_000_000 }
 
 // What a run leaves behind. Printing it keeps the compiler from dropping the work.
 data Outcome { tally: u64, wear: WearReport }
