@@ -99,6 +99,7 @@ including after a restart. The laws about many calls are in proved.stet.
 - `read` and `write` never panic or allocate. Making or moving a `Rotation` allocates nothing either.
 
 **Wear**
+- A write never changes a place, even the gap, without adding to that place's wear.
 - There is exactly one extra write for each `pace` writes that are accepted, including those that the
   countdown had already counted.
 - However long one line alone is hammered, the wear that this adds to any two places differs by at most

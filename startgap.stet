@@ -128,6 +128,12 @@ pub inline fn Leveller.write(edit self, line: Int, value: Line) fails NoSuchLine
     }
   }
 
+  // No write goes uncounted. A place changes only if it gains wear, even the one that's left empty.
+  claim every place in 0..=@lines() {
+    @memory.wear[place] > before.memory.wear[place]
+      or identical(@memory.contents[place], before.memory.contents[place])
+  }
+
   claim if succeeds {
     @countdown == (if moves { @pace } else { before.countdown - 1 })
       and @rotation == (if moves { before.rotation.moved() } else { before.rotation })
