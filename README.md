@@ -114,10 +114,9 @@ including after a restart. The laws about many calls are in proved.stet.
   `k` times its share.
 - The report's least, most and total wear are right.
 
-**Where the proofs stop.** The claims on each call, reading back and restarting are proved for lines of
-`Int`, `u64`, `F64`, `[u8; 64]`, `Int?`, `Int??` and a record with mixed fields. The laws on the
-wear from many writes are proved for `Int` lines. The code only copies a line, and never looks inside
-it. Nothing is promised about registers that are stale, or a power cut in the middle of a write.
+**Where the proofs stop.** They're for lines of `Int`, `u64`, `F64`, `[u8; 64]`, `Int?`, `Int??` and a
+record with mixed fields. The code only copies a line, and never looks inside it. Nothing is promised
+about registers that are stale, or a power cut in the middle of a write.
 
 **Only tested**
 - Constant time. test/constant_time.sh checks that an update takes as few instructions, give or take

@@ -67,7 +67,7 @@ pub fn lap(before: Rotation) -> Rotation {
 
 // Whatever is written, the memory takes exactly one extra write for each `pace` that are accepted.
 // That includes those that had been counted toward the next move already.
-pub fn count_accepted(edit leveller: Leveller<Int>, updates: [Update<Int>]) -> Size {
+pub fn count_accepted<Line: Plain>(edit leveller: Leveller<Line>, updates: [Update<Line>]) -> Size {
   spec before = old leveller
   spec counted = before.pace - before.countdown
 
@@ -102,8 +102,8 @@ pub fn power_cycle<Line: Plain>(leveller: Leveller<Line>) -> Leveller<Line> {
 pub type Door = shut | open(u8)
 pub data Gate { tally: u64, label: [u8; 4], door: Door, last_ticket: Int?, rate: F64 }
 
-// A generic function is only proved for the types that it's called with. So this makes every call
-// with each kind of line, including those that can be none, as an unused backup is.
+// A generic function is only proved for the types that it's called with. So this uses every call
+// and law with each kind of line, including those that can be none, as an unused backup is.
 pub fn use_each_kind_of_line(gate: Gate) {
   make_every_call<Int>(0)
   make_every_call<u64>(0)
@@ -116,7 +116,11 @@ pub fn use_each_kind_of_line(gate: Gate) {
 
 fn make_every_call<Line: Plain>(value: Line) {
   var leveller = power_cycle(Leveller<Line>.new(lines: 1, blank: value, endurance: 1))
+  _ = write_steadily(edit leveller, [], [], least: [0], most: [0], place: 0)
   _ = write_then_read(edit leveller, 0, value, [])
+  _ = count_accepted(edit leveller, [])
+  _ = hammer_fresh(lines: 1, blank: value, endurance: 1, pace: 1, line: 0, values: [])
+  _ = hammer_by_default(lines: 1, blank: value, endurance: 1, line: 0, values: [])
 
   var memory = Memory<Line>.new(places: 1, blank: value, endurance: 1)
   if not memory.is_worn_out(0) { memory.write(0, value) }
@@ -125,7 +129,7 @@ fn make_every_call<Line: Plain>(value: Line) {
 
 // However long one line is hammered, and whatever came before, no place gains more than
 // `lines * pace + 1` writes on another. That doesn't grow, so the wear tends to even.
-pub fn hammer(edit leveller: Leveller<Int>, line: Int, values: [Int]) {
+pub fn hammer<Line: Plain>(edit leveller: Leveller<Line>, line: Int, values: [Line]) {
   require 0 <= line < leveller.lines()
 
   spec first = old leveller
@@ -138,7 +142,9 @@ pub fn hammer(edit leveller: Leveller<Int>, line: Int, values: [Int]) {
     }
   }
 
-  claim values.is_empty() or has_worn_place(leveller) or leveller.held(line) == values.last()
+  claim if values.last() is some(last) {
+    has_worn_place(leveller) or identical(leveller.held(line), last)
+  }
 
   spec var base = 0
   for value in values {
@@ -162,13 +168,14 @@ pub fn hammer(edit leveller: Leveller<Int>, line: Int, values: [Int]) {
 }
 
 // So in a fresh memory, no place is ever more than that ahead of another.
-pub fn hammer_fresh(
+pub fn hammer_fresh<Line: Plain>(
   lines: LineCount,
+  blank: Line,
   endurance: Endurance,
   pace: Pace,
   line: Int,
-  values: [Int],
-) -> Leveller<Int> {
+  values: [Line],
+) -> Leveller<Line> {
   require 0 <= line < lines
 
   claim result.lines() == lines
@@ -178,7 +185,7 @@ pub fn hammer_fresh(
     }
   }
 
-  var leveller = Leveller<Int>.new(lines, 0, endurance, pace)
+  var leveller = Leveller<Line>.new(lines, blank, endurance, pace)
   hammer(edit leveller, line, values)
   leveller
 }
@@ -186,12 +193,13 @@ pub fn hammer_fresh(
 // That bound says nothing if it's more than the endurance. So with the default pace, a hammered
 // line can't wear out a place until every other has had about nine tenths of its writes. Even the
 // fastest pace has stays of `lines` writes, so that much may be left over in any case.
-pub fn hammer_by_default(
+pub fn hammer_by_default<Line: Plain>(
   lines: LineCount,
+  blank: Line,
   endurance: Endurance,
   line: Int,
-  values: [Int],
-) -> Leveller<Int> {
+  values: [Line],
+) -> Leveller<Line> {
   require 0 <= line < lines
 
   claim result.lines() == lines
@@ -204,7 +212,7 @@ pub fn hammer_by_default(
   // It doesn't get there by moving the gap more often than it has to.
   claim result.pace == 100 or (result.pace < 100 and lines * (result.pace + 1) > endurance / 10)
 
-  var leveller = Leveller<Int>.new(lines, 0, endurance)
+  var leveller = Leveller<Line>.new(lines, blank, endurance)
   hammer(edit leveller, line, values)
   leveller
 }
@@ -212,13 +220,15 @@ pub fn hammer_by_default(
 // Writes the lines in `order` until one is refused, and returns how many weren't. In a *tour* of
 // `lines` laps, every line stays in every place once. So if the mix of lines is steady, a tour
 // costs any place one stay of each line and `lines` copies, whichever lines are the busy ones.
-pub fn write_steadily(
-  edit leveller: Leveller<Int>,
+pub fn write_steadily<Line: Plain>(
+  edit leveller: Leveller<Line>,
   order: [Size],
+  values: [Line],
   least: [Size],
   most: [Size],
   place: Size,
 ) -> Size {
+  proved require values.size == order.size
   proved require place <= leveller.lines() and every line in order { line < leveller.lines() }
   proved require is_steady(order, leveller.lines(), leveller.pace, least, most)
 
@@ -262,7 +272,7 @@ pub fn write_steadily(
         }
 
     spec before = leveller
-    leveller.write(order[done], done) catch _ { break }
+    leveller.write(order[done], values[done]) catch _ { break }
 
     // The place is worn by the copy that brings its tenant in, and then by that line's writes.
     spec leaves = so_far == lines * first.pace - 1
@@ -363,7 +373,7 @@ spec fn tenant_of(rotation: Rotation, place: Int) -> Int {
 }
 
 // How many writes there have been since line 0 last left a place.
-spec fn tour_so_far(leveller: Leveller<Int>, place: Int) -> Int {
+spec fn tour_so_far<Line: Plain>(leveller: Leveller<Line>, place: Int) -> Int {
   require 0 <= place <= leveller.lines()
 
   claim 0 <= result < leveller.lines() * ((leveller.lines() + 1) * leveller.pace)
@@ -372,7 +382,7 @@ spec fn tour_so_far(leveller: Leveller<Int>, place: Int) -> Int {
   laps * ((leveller.lines() + 1) * leveller.pace) + leveller.pace + stay_so_far(leveller, place)
 }
 
-pub spec fn added_wear(first: Leveller<Int>, now: Leveller<Int>, place: Int) -> Int {
+pub spec fn added_wear<Line: Plain>(first: Leveller<Line>, now: Leveller<Line>, place: Int) -> Int {
   require first.lines() == now.lines(), 0 <= place <= now.lines()
 
   now.memory.wear[place] - first.memory.wear[place]
@@ -380,7 +390,12 @@ pub spec fn added_wear(first: Leveller<Int>, now: Leveller<Int>, place: Int) -> 
 
 // A place's wear since `first` from the gap's unfinished lap, and from the hammered line's
 // unfinished tour of the ring. Part of the line's first stay was over before the hammering began.
-spec fn uneven_wear(first: Leveller<Int>, now: Leveller<Int>, line: Int, place: Int) -> Int {
+spec fn uneven_wear<Line: Plain>(
+  first: Leveller<Line>,
+  now: Leveller<Line>,
+  line: Int,
+  place: Int,
+) -> Int {
   require first.lines() == now.lines(), 0 <= line < now.lines()
 
   Rotation { lines, gap, .. } = first.rotation
@@ -400,7 +415,7 @@ spec fn uneven_wear(first: Leveller<Int>, now: Leveller<Int>, line: Int, place: 
 
 // A line stays in a place for `lines * pace` writes, and this is how many of those are over. For
 // the gap it's negative, and counts up to the next stay.
-spec fn stay_so_far(leveller: Leveller<Int>, place: Int) -> Int {
+spec fn stay_so_far<Line: Plain>(leveller: Leveller<Line>, place: Int) -> Int {
   distance(leveller.lines(), leveller.rotation.gap, place) * leveller.pace - leveller.countdown
 }
 
