@@ -9,14 +9,20 @@
   no room for them, and saving them in a line would wear that line out. They are kept outside the
   memory, as a controller's registers would be, and the firmware saves them and hands them back. A
   power cut in the middle of a write isn't simulated.
+- **Should a restart notice stale registers?** It doesn't, so firmware that misses a save can silently
+  get one line's tally for another's. The alternative is for the simulated memory to hold the
+  registers too, in cells that never wear, which is more than the spec's one spare line.
 - **Is a countdown to the next move a third counter?** "Two counters" is read as the two that locate
   a line. Moving the gap "every so many writes" takes a count of its own, which locates nothing.
 - **What does a worn-out place do?** The spec doesn't say. It refuses writes and keeps what it holds,
-  so that no tally is lost silently.
+  so that no tally is lost silently. Once the gap is due to fill it, every write is refused, however
+  fresh the other places are. The alternative is to stop levelling then, and use up what's left.
 - **Should several busy tallies wear evenly in any order?** The spec promises it for one hammered
   tally. Start-Gap's fixed rotation can't for several: of three lines, two that take turns every
   `lines * pace` writes can wear half of the places twice as fast as the rest. It's taken to be enough
-  that a steady mix wears evenly.
+  that a steady mix wears evenly. The alternative is to shuffle the lines by a key that changes.
+- **Does every write have to take constant time?** The spec asks that of finding a line. The one write
+  that wears out the first place copies every line, for the undo that makes wide lines fast.
 
 ## Rules that must always hold
 1. Every line reads back what was last written to it, even as the gap wraps around.

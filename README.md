@@ -110,8 +110,8 @@ including after a restart. The laws about many calls are in proved.stet.
   row a *stay*, and `lines + 1` stays a *tour*. Take the fewest and the most writes that each line gets
   in any stay, and add them up over the lines as `least` and `most`. Until a write is refused, a run with
   `t` whole tours adds between `(t - 1) * (least + lines)` and `(t + 2) * (most + lines)` to every place.
-  So in the long run a fixed mix wears evenly, and `k` lines in the worst order give a place at most
-  `k` times its share.
+  So in the long run a mix that's the same in every stay wears evenly, and `k` lines in the worst
+  order give a place at most `k` times its share.
 - The report's least, most and total wear are right.
 
 **Where the proofs stop.** They're for lines of `Int`, `u64`, `F64`, `[u8; 64]`, `Int?`, `Int??` and a
@@ -119,14 +119,15 @@ record with mixed fields. The code only copies a line, and never looks inside it
 about registers that are stale, or a power cut in the middle of a write.
 
 **Only tested**
-- Constant time. test/constant_time.sh checks that an update takes as few instructions, give or take
-  two, with 300,000 lines as with 30. It's skipped if there's no valgrind. It leaves out the one write
-  that wears out the first place, which copies every line.
+- Constant time. test/constant_time.sh checks that the average update takes as few instructions, give
+  or take two, with 300,000 lines as with 30. So it wouldn't see one slow write in each lap, and it
+  leaves out the write that wears out the first place, which copies every line. It's skipped if
+  there's no valgrind.
 - The speed. test/full_size.sh allows 1.5 s for 50 million updates of tallies or 64-byte lines, over 30
   to 3,000 lines. Scattered over 30 or 300, wide lines may take three times as long as tallies.
 - That a random mix of busy lines wears nearly evenly. The proved bounds go by its most unusual stays,
   so they're much wider.
-- `evenness()`, and the text of the report and of `NoSuchLine` and `WornOut`.
+- `evenness()`, and the text of the report and of the three failures.
 
 The tests also compare the package with a plain version that keeps a table, to the end of the memory's
 life, on numbers, arrays, records and lines that can be `none`.

@@ -78,6 +78,17 @@ test "a write whose move would copy into a worn-out gap changes nothing" {
   expect tallies == before and tallies.read(0) == 3 and tallies.read(1) == 2
 }
 
+// NOTES.md asks the owner about this limit.
+test "once the gap is due to fill a worn-out place, every write is refused, however fresh the rest" {
+  var tallies = Leveller<Int>.new(lines: 3, blank: 0, endurance: 10, pace: 10)
+  for n in 1..=10 { tallies.write(2, n) }
+  for n in 1..=9 { tallies.write(n % 2, n) }
+
+  expect tallies.memory.wear == [4, 5, 10, 1]
+  expect tallies.write(each(0..3), -1) fails WornOut { place: 2 }
+  expect tallies.read(0) == 8 and tallies.read(1) == 9 and tallies.read(2) == 10
+}
+
 test "if a line's place and the gap are both worn out, the gap is named only when it's due to move" {
   var memory = Memory<Int>.new(places: 3, blank: 0, endurance: 1)
   for place in [0, 2] { memory.write(place, 7) }
@@ -175,6 +186,18 @@ test "a turnstile that restarts after every write levels as one that never does"
     expect restarted == steady
   }
 }
+
+// NOTES.md asks the owner about this limit.
+test "registers that were saved a lap ago are accepted, and find the wrong lines" {
+  var tallies = Leveller<Int>.new(lines: 3, blank: 0, endurance: unlimited, pace: 1)
+  stale = tallies.registers()
+  for line in [0, 1, 2, 2] { tallies.write(line, 10 + line) }
+
+  restarted = Leveller<Int>.resume(tallies.memory, stale)
+  expect restarted.read(0) == 12 and restarted.read(1) == 10 and restarted.read(2) == 11
+}
+
+expect "{BadRegisters {}}" == "the saved registers don't fit this memory"
 
 test "registers that are out of range are refused" {
   memory = Memory<Int>.new(places: 4, blank: 0, endurance: 9)
