@@ -9,6 +9,7 @@ pub module
 must not panic
 
 import ./memory
+import ./registers
 import ./rotation
 
 pub type Count = memory.Count
@@ -17,6 +18,7 @@ pub type Endurance = memory.Endurance
 pub type Memory<Line: Plain> = memory.Memory<Line>
 pub type WearReport = memory.WearReport
 pub type WornOut = memory.WornOut
+pub type Registers = registers.Registers
 pub type LineCount = rotation.LineCount
 pub type Rotation = rotation.Rotation
 
@@ -151,9 +153,6 @@ pub inline fn Leveller.write(edit self, line: Int, value: Line) fails NoSuchLine
   }
 }
 
-// All that a leveller knows apart from its memory, which can't be read without them.
-pub data Registers { start: Int, gap: Int, pace: Int, countdown: Int }
-
 // The registers are out of range for the memory, so they're damaged or belong to another one.
 pub data BadRegisters {}
 
@@ -186,9 +185,7 @@ pub fn Leveller.resume(take memory: Memory<Line>, saved: Registers) -> Leveller<
 
   Registers { start, gap, pace, countdown } = saved
   lines = LineCount.of(memory.places() - 1) else fail BadRegisters {}
-  if not (0 <= start < lines and 0 <= gap <= lines and 1 <= countdown <= pace) {
-    fail BadRegisters {}
-  }
+  if not saved.fits(lines) { fail BadRegisters {} }
 
   Leveller { memory, rotation: Rotation { lines, start, gap }, pace, countdown }
 }

@@ -1,0 +1,50 @@
+// How to work out a leveller's registers from those that it began with. It writes the places in a
+// fixed rhythm, of `pace` stores and then one copy, so the number of those writes settles the rest.
+
+must not panic
+
+import ./rotation { LineCount }
+
+// All that a leveller knows apart from its lines, which can't be found without them.
+pub data Registers { start: Int, gap: Int, pace: Int, countdown: Int }
+
+// Whether a leveller of so many lines can have these registers.
+internal fn Registers.fits(self, lines: Int) -> Bool {
+  0 <= @start < lines and 0 <= @gap <= lines and 1 <= @countdown <= @pace
+}
+
+// Returns the registers after a leveller has made so many more stores and copies. A countdown of 0
+// means that the last was the store that made a move due, so that its copy is still owed.
+internal fn Registers.after(self, lines: LineCount, writes: i128) -> Registers {
+  // No memory survives more writes than this.
+  require @fits(lines), 0 <= writes < 1 << 111
+
+  claim result == replayed(self, lines, writes)
+
+  since_move = writes + (@pace - @countdown)
+  steps = since_move / (i128(@pace) + 1) + (lines - @gap)
+  Registers {
+    start: Int((steps / (lines + 1) + @start) % lines),
+    gap: lines - Int(steps % (lines + 1)),
+    pace: @pace,
+    countdown: @pace - Int(since_move % (i128(@pace) + 1)),
+  }
+}
+
+// The same, one write at a time.
+pub spec fn replayed(first: Registers, lines: LineCount, writes: Int) -> Registers {
+  require first.fits(lines)
+
+  claim 0 <= result.start < lines and 0 <= result.gap <= lines
+  claim result.pace == first.pace and 0 <= result.countdown <= first.pace
+
+  if writes <= 0 { return first }
+  last = replayed(first, lines, writes - 1)
+  if last.countdown > 0 { return Registers { ..last, countdown: last.countdown - 1 } }
+  if last.gap > 0 {
+    return Registers { ..last, gap: last.gap - 1, countdown: last.pace }
+  }
+
+  start = if last.start + 1 == lines { 0 } else { last.start + 1 }
+  Registers { start, gap: lines, pace: last.pace, countdown: last.pace }
+}
