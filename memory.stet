@@ -2,6 +2,8 @@
 
 must not panic
 
+import ./registers { Registers }
+
 // How many writes a place survives.
 pub type Endurance = Int where it >= 1
 pub type Count = Int where it >= 0
@@ -12,12 +14,23 @@ const max_places = 1 << 48
 pub type Memory<Line: Plain> {
   pub readonly endurance: Endurance,
   pub readonly contents: List<Line>,
+  // A place's mark is how many times a leveller has written it. It's stored with the contents, in
+  // the same write. Unlike one running number for the whole memory, it can't outgrow eight bytes.
+  pub readonly marks: List<Count>,
+  pub readonly label: Registers?,  // What the first leveller to take this memory began with.
+  // The rest belongs to the simulation, and not to the device.
   pub readonly wear: List<Count>,  // How often each place has been written.
-  // These two belong to the simulation, and not to the device. They let a write be undone.
+  // These two let a write be undone.
   backup: List<Line?>,  // All none until some place wears out, and from then on like `contents`.
   safe_wear: Count,  // A place with less wear than this can be written with no backup to keep.
-} where contents.size == wear.size, backup.size == wear.size, 1 <= wear.size <= max_places
+}
+  where contents.size == wear.size,
+    marks.size == wear.size,
+    backup.size == wear.size,
+    1 <= wear.size <= max_places
   claim every writes in @wear { writes <= @endurance }
+  claim every place in 0..@wear.size { @marks[place] <= @wear[place] }
+  claim if @label is some(first) { first.fits(@wear.size - 1) } else { @marks.sum() == 0 }
 
   // Either no place is worn out and there's no backup, or one is and the backup is up to date.
   claim if @backup[0] is none {
@@ -42,7 +55,7 @@ WornOut is Shown {
 pub fn Memory.new(places: Size, blank: Line, endurance: Endurance) -> Memory<Line> {
   require 1 <= places <= max_places
 
-  claim result.places() == places and result.endurance == endurance
+  claim result.places() == places and result.endurance == endurance and result.label is none
   claim every place in 0..places {
     identical(result.contents[place], blank) and result.wear[place] == 0
   }
@@ -50,6 +63,8 @@ pub fn Memory.new(places: Size, blank: Line, endurance: Endurance) -> Memory<Lin
   Memory {
     endurance,
     contents: List.filled(places, blank),
+    marks: List.filled(places, 0),
+    label: none,
     wear: List.filled(places, 0),
     backup: List.filled(places, none),
     safe_wear: endurance - 1,
@@ -70,14 +85,22 @@ pub fn Memory.is_worn_out(self, place: Int) -> Bool {
   @wear[place] >= @endurance
 }
 
+// A leveller does this once, when it first takes the memory. It costs no wear.
+internal fn Memory.set_label(edit self, first: Registers) {
+  require @label is none, first.fits(@places() - 1)
+
+  @label = first
+}
+
 // Every write wears the place, even one that stores what was there already. A worn-out place
-// refuses the write, and keeps what it holds.
+// refuses the write, and keeps what it holds. The place's mark is left alone.
 pub fn Memory.write(edit self, place: Int, value: Line) fails WornOut {
   require 0 <= place < @places()
 
   claim fails == (old @wear[place] == @endurance)
   claim if fails { fails WornOut { place } and identical(self, old self) }
   claim @places() == (old self).places() and @endurance == old @endurance
+  claim @marks == old @marks and @label == old @label
   claim if succeeds {
     every other in 0..@places() {
       identical(@contents[other], if other == place { value } else { old @contents[other] })
@@ -85,17 +108,23 @@ pub fn Memory.write(edit self, place: Int, value: Line) fails WornOut {
     }
   }
 
-  @write_and_copy(place, value, copies: false, gap: place)
+  @write_and_copy(place, value, marked: false, copies: false, gap: place)
 }
 
 // Writes a place and then, if `copies`, copies into `gap` from the place before it in the ring. If
-// either write would be refused, neither is made.
+// either write would be refused, neither is made. A leveller's writes are `marked`.
 //
 // It stores the value first, and undoes that if it has to. With no test between a caller's read and
 // this store, the compiler edits a wide line where it lies, instead of copying it out and back,
 // which takes five times as long. Time any edit here with bench/main.stet.
-internal inline fn Memory.write_and_copy(edit self, place: Int, value: Line, copies: Bool, gap: Int)
-    fails WornOut {
+internal inline fn Memory.write_and_copy(
+  edit self,
+  place: Int,
+  value: Line,
+  marked: Bool,
+  copies: Bool,
+  gap: Int,
+) fails WornOut {
   require 0 <= place < @places(), 0 <= gap < @places(), not copies or gap != place
 
   @contents[place] = value
@@ -106,7 +135,8 @@ internal inline fn Memory.write_and_copy(edit self, place: Int, value: Line, cop
   if copies or @wear[at] >= @safe_wear {
     if @wear[at] < @safe_wear and @wear[gap] < @safe_wear {
       @wear[at] += 1
-      fill_gap(edit @contents, edit @wear, gap)
+      if marked { @marks[at] += 1 }
+      fill_gap(edit @contents, edit @marks, edit @wear, gap)
       return
     }
 
@@ -118,7 +148,8 @@ internal inline fn Memory.write_and_copy(edit self, place: Int, value: Line, cop
     }
 
     @wear[at] += 1
-    if copies { fill_gap(edit @contents, edit @wear, gap) }
+    if marked { @marks[at] += 1 }
+    if copies { fill_gap(edit @contents, edit @marks, edit @wear, gap) }
     if @backup[at] is none {
       for i, held in @contents { @backup[i] = held }
       @safe_wear = 0
@@ -131,12 +162,20 @@ internal inline fn Memory.write_and_copy(edit self, place: Int, value: Line, cop
   }
 
   @wear[at] += 1
+  if marked { @marks[at] += 1 }
 }
 
-inline fn fill_gap<Line: Plain>(edit contents: [Line], edit wear: [Count], gap: Int) {
-  require contents.size == wear.size, 0 <= gap < wear.size, wear[gap] < Int.max_value()
+inline fn fill_gap<Line: Plain>(
+  edit contents: [Line],
+  edit marks: [Count],
+  edit wear: [Count],
+  gap: Int,
+) {
+  require contents.size == wear.size, marks.size == wear.size, 0 <= gap < wear.size
+  require wear[gap] < Int.max_value(), marks[gap] < Int.max_value()
 
   contents[gap] = contents[if gap > 0 { gap - 1 } else { wear.size - 1 }]
+  marks[gap] += 1
   wear[gap] += 1
 }
 

@@ -3,6 +3,7 @@ test "a write changes and wears only its own place" {
   memory.write(1, 7)
   memory.write(1, 7)
   expect memory.contents == [255, 7, 255] and memory.wear == [0, 2, 0]
+  expect memory.marks == [0, 0, 0] and memory.label is none
 }
 
 test "a place survives exactly its endurance, and then keeps its last value" {
@@ -69,6 +70,8 @@ test "the total has room for the most wear that there can be" {
   spent = Memory<Int> {
     endurance: most,
     contents: [0, 0],
+    marks: [0, 0],
+    label: none,
     wear: [most, most],
     backup: [0, 0],
     safe_wear: 0,

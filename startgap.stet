@@ -59,12 +59,9 @@ pub fn Leveller.new(
   claim result.memory.endurance == endurance and every writes in result.memory.wear { writes == 0 }
 
   chosen = pace else default_pace(lines, endurance)
-  Leveller {
-    memory: Memory<Line>.new(lines + 1, blank, endurance),
-    rotation: Rotation.new(lines),
-    pace: chosen,
-    countdown: chosen,
-  }
+  var memory = Memory<Line>.new(lines + 1, blank, endurance)
+  memory.set_label(Registers { start: 0, gap: lines, pace: chosen, countdown: chosen })
+  Leveller { memory, rotation: Rotation.new(lines), pace: chosen, countdown: chosen }
 }
 
 pub fn Leveller.lines(self) -> LineCount {
@@ -144,7 +141,7 @@ pub inline fn Leveller.write(edit self, line: Int, value: Line) fails NoSuchLine
   if not 0 <= line < @lines() { fail NoSuchLine { line } }
   place = @rotation.place_of(line)
   left = @countdown - 1
-  @memory.write_and_copy(place, value, copies: left == 0, gap: @rotation.gap)
+  @memory.write_and_copy(place, value, marked: true, copies: left == 0, gap: @rotation.gap)
   if left == 0 {
     @rotation = @rotation.moved()
     @countdown = @pace

@@ -99,6 +99,17 @@ test "if a line's place and the gap are both worn out, the gap is named only whe
   expect tallies.write(2, 9) fails NoSuchLine { line: 2 }
 }
 
+test "a leveller labels its memory once, and marks each place that it stores in or copies to" {
+  var tallies = Leveller<Int>.new(lines: 3, blank: 0, endurance: 3, pace: 2)
+  for line in [0, 0, 2, 0] { tallies.write(line, 7) }
+  expect tallies.write(0, 8) fails WornOut { place: 0 }
+
+  var memory = tallies.memory
+  memory.write(1, 9)
+  expect memory.marks == [3, 0, 1, 2] and memory.wear == [3, 1, 1, 2]
+  expect memory.label == Registers { start: 0, gap: 3, pace: 2, countdown: 2 }
+}
+
 expect "{NoSuchLine { line: -1 }}" == "there is no line -1"
 
 fn hammered(lines: LineCount, pace: Pace, line: Int, writes: Int) -> WearReport {
