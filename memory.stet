@@ -20,8 +20,9 @@ pub type Memory<Line: Plain> {
   pub readonly label: Registers?,  // What the first leveller to take this memory began with.
   // The rest belongs to the simulation, and not to the device.
   pub readonly wear: List<Count>,  // How often each place has been written.
+  pub readonly cut_after: Count?,  // The writes left before a planned cut. At 0 the power is off.
   // These two let a write be undone.
-  backup: List<Line?>,  // All none until some place wears out, and from then on like `contents`.
+  backup: List<Line?>,  // Like `contents` while a write may be refused, and otherwise all none.
   safe_wear: Count,  // A place with less wear than this can be written with no backup to keep.
 }
   where contents.size == wear.size,
@@ -32,13 +33,14 @@ pub type Memory<Line: Plain> {
   claim every place in 0..@wear.size { @marks[place] <= @wear[place] }
   claim if @label is some(first) { first.fits(@wear.size - 1) } else { @marks.sum() == 0 }
 
-  // Either no place is worn out and there's no backup, or one is and the backup is up to date.
+  // There's a backup just when a cut is planned or a place is worn out, and it's up to date.
   claim if @backup[0] is none {
     @safe_wear == @endurance - 1
+      and @cut_after is none
       and every place in 0..@wear.size { @wear[place] < @endurance and @backup[place] is none }
   } else {
     @safe_wear == 0
-      and @wear.has(@endurance)
+      and (@cut_after is not none or @wear.has(@endurance))
       and every place in 0..@wear.size { identical(@backup[place], some(@contents[place])) }
   }
 
@@ -51,11 +53,18 @@ WornOut is Shown {
   fn text(self) -> LogLine { "place {@place} is worn out" }
 }
 
+pub data PowerOff {}
+
+PowerOff is Shown {
+  fn text(self) -> LogLine { "the power is off" }
+}
+
 // A fresh memory holds `blank` in every place, at no cost in wear.
 pub fn Memory.new(places: Size, blank: Line, endurance: Endurance) -> Memory<Line> {
   require 1 <= places <= max_places
 
-  claim result.places() == places and result.endurance == endurance and result.label is none
+  claim result.places() == places and result.endurance == endurance
+  claim result.label is none and result.cut_after is none
   claim every place in 0..places {
     identical(result.contents[place], blank) and result.wear[place] == 0
   }
@@ -66,6 +75,7 @@ pub fn Memory.new(places: Size, blank: Line, endurance: Endurance) -> Memory<Lin
     marks: List.filled(places, 0),
     label: none,
     wear: List.filled(places, 0),
+    cut_after: none,
     backup: List.filled(places, none),
     safe_wear: endurance - 1,
   }
@@ -85,6 +95,23 @@ pub fn Memory.is_worn_out(self, place: Int) -> Bool {
   @wear[place] >= @endurance
 }
 
+pub fn Memory.has_power(self) -> Bool { @cut_after != 0 }
+
+// Cuts the power once so many more places have been written, in place of any earlier plan. If the
+// power is off already, it stays off.
+pub fn Memory.plan_cut(edit self, after: Count) {
+  claim @cut_after == if (old self).has_power() { after } else { 0 }
+  claim identical(@contents, old @contents) and @marks == old @marks and @label == old @label
+  claim @wear == old @wear and @endurance == old @endurance
+
+  if not @has_power() { return }
+  @cut_after = after
+  if @backup[0] is none {
+    for i, held in @contents { @backup[i] = held }
+    @safe_wear = 0
+  }
+}
+
 // A leveller does this once, when it first takes the memory. It costs no wear.
 internal fn Memory.set_label(edit self, first: Registers) {
   require @label is none, first.fits(@places() - 1)
@@ -94,11 +121,17 @@ internal fn Memory.set_label(edit self, first: Registers) {
 
 // Every write wears the place, even one that stores what was there already. A worn-out place
 // refuses the write, and keeps what it holds. The place's mark is left alone.
-pub fn Memory.write(edit self, place: Int, value: Line) fails WornOut {
+pub fn Memory.write(edit self, place: Int, value: Line) fails PowerOff | WornOut {
   require 0 <= place < @places()
 
-  claim fails == (old @wear[place] == @endurance)
-  claim if fails { fails WornOut { place } and identical(self, old self) }
+  claim fails == (old @cut_after == 0 or old @wear[place] == @endurance)
+  claim if old @cut_after == 0 { fails PowerOff {} } else if fails { fails WornOut { place } }
+  claim if fails {
+    identical(self, old self)
+  } else {
+    @cut_after == counted_down(old @cut_after, 1)
+  }
+
   claim @places() == (old self).places() and @endurance == old @endurance
   claim @marks == old @marks and @label == old @label
   claim if succeeds {
@@ -108,11 +141,12 @@ pub fn Memory.write(edit self, place: Int, value: Line) fails WornOut {
     }
   }
 
-  @write_and_copy(place, value, marked: false, copies: false, gap: place)
+  _ = @write_and_copy(place, value, marked: false, copies: false, gap: place)
 }
 
 // Writes a place and then, if `copies`, copies into `gap` from the place before it in the ring. If
-// either write would be refused, neither is made. A leveller's writes are `marked`.
+// either write would be refused, neither is made. It returns whether it copied, since the power may
+// go between the two. A leveller's writes are `marked`.
 //
 // It stores the value first, and undoes that if it has to. With no test between a caller's read and
 // this store, the compiler edits a wide line where it lies, instead of copying it out and back,
@@ -124,7 +158,7 @@ internal inline fn Memory.write_and_copy(
   marked: Bool,
   copies: Bool,
   gap: Int,
-) fails WornOut {
+) -> Bool fails PowerOff | WornOut {
   require 0 <= place < @places(), 0 <= gap < @places(), not copies or gap != place
 
   @contents[place] = value
@@ -137,32 +171,36 @@ internal inline fn Memory.write_and_copy(
       @wear[at] += 1
       if marked { @marks[at] += 1 }
       fill_gap(edit @contents, edit @marks, edit @wear, gap)
-      return
+      return true
     }
 
-    // Some place is worn out, or is about to be.
+    // A cut is planned, or some place is worn out or is about to be.
     other = if copies { gap } else { at }
-    if @wear[other] >= @endurance or @wear[at] >= @endurance {
+    if @cut_after == 0 or @wear[other] >= @endurance or @wear[at] >= @endurance {
       if @backup[at] is some(before) { @contents[at] = before }
+      if @cut_after == 0 { fail PowerOff {} }
       fail WornOut { place: if @wear[other] >= @endurance { other } else { at } }
     }
 
+    copied = copies and @cut_after != 1
+    if @cut_after is some(left) { @cut_after = left - 1 - Int(copied) }
     @wear[at] += 1
     if marked { @marks[at] += 1 }
-    if copies { fill_gap(edit @contents, edit @marks, edit @wear, gap) }
+    if copied { fill_gap(edit @contents, edit @marks, edit @wear, gap) }
     if @backup[at] is none {
       for i, held in @contents { @backup[i] = held }
       @safe_wear = 0
     } else {
       @backup[at] = @contents[at]
-      if copies { @backup[gap] = @contents[gap] }
+      if copied { @backup[gap] = @contents[gap] }
     }
 
-    return
+    return copied
   }
 
   @wear[at] += 1
   if marked { @marks[at] += 1 }
+  false
 }
 
 inline fn fill_gap<Line: Plain>(
@@ -177,6 +215,11 @@ inline fn fill_gap<Line: Plain>(
   contents[gap] = contents[if gap > 0 { gap - 1 } else { wear.size - 1 }]
   marks[gap] += 1
   wear[gap] += 1
+}
+
+// What's left of a planned cut after some writes.
+pub spec fn counted_down(cut_after: Count?, writes: Int) -> Int? {
+  if cut_after is some(left) { left - writes } else { none }
 }
 
 // A summary of a memory's wear, in writes to a place. The total includes a leveller's copies.

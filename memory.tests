@@ -50,6 +50,38 @@ test "memories are equal if their contents and wear are, whichever place wore ou
   expect a == b
 }
 
+test "direct writes use up a planned cut, and then fail and change nothing" {
+  after = each(0..3)
+  var memory = Memory<Int>.new(places: 2, blank: 0, endurance: 9)
+  memory.plan_cut(after)
+  for n in 1..=after { memory.write(0, n) }
+
+  before = memory
+  expect memory.write(each(0, 1), -1) fails PowerOff {}
+  expect memory == before and memory.contents == [after, 0] and memory.wear == [after, 0]
+}
+
+test "a later plan replaces an earlier one, but doesn't bring the power back" {
+  var memory = Memory<Int>.new(places: 2, blank: 0, endurance: 9)
+  memory.plan_cut(each(1, 5))
+  memory.plan_cut(2)
+  for place in 0..2 { memory.write(place, 7) }
+
+  memory.plan_cut(5)
+  expect not memory.has_power() and memory.write(0, 8) fails PowerOff {}
+}
+
+test "a worn-out place uses none of the count, and is only reported while the power is on" {
+  var memory = Memory<Int>.new(places: 2, blank: 0, endurance: 1)
+  memory.plan_cut(2)
+  memory.write(0, 1)
+  expect memory.write(0, 2) fails WornOut { place: 0 }
+  memory.write(1, 3)
+  expect memory.write(0, 4) fails PowerOff {}
+  expect memory.contents == [1, 3]
+}
+
+expect "{PowerOff {}}" == "the power is off"
 expect "{WornOut { place: 4 }}" == "place 4 is worn out"
 
 test "a fresh memory is evenly worn" {
@@ -73,6 +105,7 @@ test "the total has room for the most wear that there can be" {
     marks: [0, 0],
     label: none,
     wear: [most, most],
+    cut_after: none,
     backup: [0, 0],
     safe_wear: 0,
   }

@@ -16,6 +16,7 @@ pub type Count = memory.Count
 
 pub type Endurance = memory.Endurance
 pub type Memory<Line: Plain> = memory.Memory<Line>
+pub type PowerOff = memory.PowerOff
 pub type WearReport = memory.WearReport
 pub type WornOut = memory.WornOut
 pub type Registers = registers.Registers
@@ -35,8 +36,10 @@ pub type Leveller<Line: Plain> {
   pub readonly memory: Memory<Line>,
   pub readonly rotation: Rotation,
   pub readonly pace: Pace,
-  pub readonly countdown: Int,  // The writes left to make, up to the one that moves the gap.
-} where memory.places() == rotation.lines + 1, 1 <= countdown <= pace
+  // The writes left to make, up to the one that moves the gap. It's 0 while that move is owed.
+  pub readonly countdown: Int,
+} where memory.places() == rotation.lines + 1, 0 <= countdown <= pace
+  claim @countdown > 0 or not @memory.has_power()
 
 pub data NoSuchLine { line: Int }
 
@@ -55,7 +58,7 @@ pub fn Leveller.new(
   claim result.lines() == lines and result.countdown == result.pace
   claim result.pace == (pace else default_pace(lines, endurance))
   claim every line in 0..lines { identical(result.held(line), blank) }
-  claim result.rotation == Rotation.new(lines)
+  claim result.rotation == Rotation.new(lines) and result.memory.cut_after is none
   claim result.memory.endurance == endurance and every writes in result.memory.wear { writes == 0 }
 
   chosen = pace else default_pace(lines, endurance)
@@ -81,13 +84,16 @@ pub fn Leveller.read(self, line: Int) -> Line fails NoSuchLine {
 }
 
 // Writes a line, and on every `pace`th write moves the gap too. A write that fails changes nothing.
-pub inline fn Leveller.write(edit self, line: Int, value: Line) fails NoSuchLine | WornOut {
+// If the power goes between the store and the move, the write succeeds and the move is owed.
+pub inline fn Leveller.write(edit self, line: Int, value: Line)
+    fails NoSuchLine | PowerOff | WornOut {
   spec before = old self
-  spec moves = before.countdown == 1
+  spec is_due = before.countdown == 1
+  spec moves = is_due and before.memory.cut_after != 1
 
   claim never allocates
   claim @lines() == before.lines() and @pace == before.pace
-  claim @memory.endurance == before.memory.endurance
+  claim @memory.endurance == before.memory.endurance and @memory.label == before.memory.label
 
   // The line holds the new value, and every other line holds what it did.
   claim if succeeds {
@@ -96,21 +102,26 @@ pub inline fn Leveller.write(edit self, line: Int, value: Line) fails NoSuchLine
     }
   }
 
-  // A write is refused only if there's no such line, or a place that it needs is worn out.
+  // A write is refused only if there's no such line or no power, or a place that it needs is worn
+  // out.
   claim succeeds
     == (0 <= line < before.lines()
+      and before.memory.cut_after != 0
       and before.has_life(before.rotation.place_of(line))
-      and (not moves or before.has_life(before.rotation.gap)))
+      and (not is_due or before.has_life(before.rotation.gap)))
 
   claim if fails { identical(self, before) }
 
-  // A refusal names the missing line, or else the worn-out place. If two are, it names the gap.
+  // A refusal names the missing line, or else the power, or else the worn-out place. If two are
+  // worn out, it names the gap.
   claim if not 0 <= line < before.lines() {
     fails NoSuchLine { line }
+  } else if before.memory.cut_after == 0 {
+    fails PowerOff {}
   } else if fails {
     fails WornOut { place }
       and place
-        == if moves and not before.has_life(before.rotation.gap) {
+        == if is_due and not before.has_life(before.rotation.gap) {
           before.rotation.gap
         } else {
           before.rotation.place_of(line)
@@ -136,18 +147,28 @@ pub inline fn Leveller.write(edit self, line: Int, value: Line) fails NoSuchLine
   claim if succeeds {
     @countdown == (if moves { @pace } else { before.countdown - 1 })
       and @rotation == (if moves { before.rotation.moved() } else { before.rotation })
+      and @memory.cut_after == memory.counted_down(before.memory.cut_after, 1 + Int(moves))
   }
 
   if not 0 <= line < @lines() { fail NoSuchLine { line } }
   place = @rotation.place_of(line)
   left = @countdown - 1
-  @memory.write_and_copy(place, value, marked: true, copies: left == 0, gap: @rotation.gap)
-  if left == 0 {
+  if @memory.write_and_copy(place, value, marked: true, copies: left == 0, gap: @rotation.gap) {
     @rotation = @rotation.moved()
     @countdown = @pace
   } else {
     @countdown = left
   }
+}
+
+// Cuts the power after so many more writes to places. A store counts one, and so does a move's
+// copy. It replaces any earlier plan, but if the power is off already, it stays off.
+pub fn Leveller.plan_cut(edit self, after: Count) {
+  claim @memory.cut_after == if (old @memory).has_power() { after } else { 0 }
+  claim identical(self, Leveller { ..old self, memory: @memory })
+  claim identical(@memory.contents, old @memory.contents) and @memory.wear == old @memory.wear
+
+  @memory.plan_cut(after)
 }
 
 // The registers are out of range for the memory, so they're damaged or belong to another one.
@@ -157,11 +178,21 @@ BadRegisters is Shown {
   fn text(self) -> LogLine { "the saved registers don't fit this memory" }
 }
 
+// An owed move counts as made, so these are the same before and after the restart that makes it.
 pub fn Leveller.registers(self) -> Registers {
-  claim result.start == @rotation.start and result.gap == @rotation.gap
-  claim result.pace == @pace and result.countdown == @countdown
+  spec settled = if @countdown == 0 { @rotation.moved() } else { @rotation }
 
-  Registers { start: @rotation.start, gap: @rotation.gap, pace: @pace, countdown: @countdown }
+  claim result.start == settled.start and result.gap == settled.gap
+  claim result.pace == @pace
+    and result.countdown == if @countdown == 0 { @pace } else { @countdown }
+
+  (rotation, countdown) = if @countdown == 0 {
+    (@rotation.moved(), @pace)
+  } else {
+    (@rotation, @countdown)
+  }
+
+  Registers { start: rotation.start, gap: rotation.gap, pace: @pace, countdown }
 }
 
 // Carries on after the power was off. The registers have to have been saved after the last write,

@@ -110,6 +110,42 @@ test "a leveller labels its memory once, and marks each place that it stores in 
   expect memory.label == Registers { start: 0, gap: 3, pace: 2, countdown: 2 }
 }
 
+test "a cut between a store and its move leaves the move owed, and every line readable" {
+  var tallies = Leveller<Int>.new(lines: 3, blank: 0, endurance: 100, pace: 2)
+  tallies.write(2, 12)
+
+  var uncut = copy tallies
+  uncut.write(0, 10)
+  tallies.plan_cut(1)
+  tallies.write(0, 10)
+  expect tallies.memory.wear == [1, 0, 1, 0] and tallies.rotation.place_of(2) == 2
+  expect tallies.registers() == uncut.registers()
+
+  before = tallies
+  expect tallies.write(each(0..3), 99) fails PowerOff {}
+  expect tallies.write(3, 99) fails NoSuchLine { line: 3 }
+  expect tallies == before and tallies.memory.wear_report().total == 2
+  expect tallies.read(0) == 10 and tallies.read(1) == 0 and tallies.read(2) == 12
+}
+
+test "a move's copy counts toward a cut" {
+  var tallies = Leveller<Int>.new(lines: 3, blank: 0, endurance: 100, pace: 1)
+  tallies.plan_cut(2)
+  tallies.write(2, 12)
+  expect tallies.write(2, 13) fails PowerOff {}
+  expect tallies.memory.wear == [0, 0, 1, 1] and tallies.read(2) == 12
+}
+
+test "a write whose move would fill a worn-out gap is refused, even if the power would go first" {
+  var tallies = Leveller<Int>.new(lines: 2, blank: 0, endurance: 2, pace: 2)
+  for n, line in [1, 1, 0] { tallies.write(line, n + 1) }
+
+  tallies.plan_cut(1)
+  before = tallies
+  expect tallies.write(0, 9) fails WornOut { place: 1 }
+  expect tallies == before and tallies.memory.has_power()
+}
+
 expect "{NoSuchLine { line: -1 }}" == "there is no line -1"
 
 fn hammered(lines: LineCount, pace: Pace, line: Int, writes: Int) -> WearReport {

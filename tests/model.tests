@@ -1,10 +1,10 @@
 // Compares the package with a plain version that is written from the spec's words. The plain one
 // labels each place with the line that's in it, and searches the labels.
-import startgap { Leveller, Memory, NoSuchLine, Registers, WornOut }
+import startgap { Leveller, Memory, NoSuchLine, PowerOff, Registers, WornOut }
 
 type Place { line: Int?, value: Int = 0, wear: Int = 0 }
 type Model { places: List<Place>, endurance: Int, pace: Int, writes: Int = 0 }
-type Outcome = written | no_such_line(Int) | worn_out(Int)
+type Outcome = written | no_such_line(Int) | power_off | worn_out(Int)
 
 fn Model.new(lines: Int, endurance: Int, pace: Int) -> Model {
   var places = List.filled_by(lines, line => Place { line })
@@ -43,6 +43,7 @@ fn attempt<Line: Plain>(edit leveller: Leveller<Line>, line: Int, value: Line) -
   leveller.write(line, value) catch e {
     return match e {
       NoSuchLine(refusal) => :no_such_line(refusal.line)
+      PowerOff(_) => :power_off
       WornOut(refusal) => :worn_out(refusal.place)
     }
   }
