@@ -112,6 +112,21 @@ pub fn Memory.plan_cut(edit self, after: Count) {
   }
 }
 
+// Brings the power back with no cut planned, and then, if `copies`, fills `gap` as a move does.
+internal fn Memory.power_on(edit self, copies: Bool, gap: Int) {
+  require 0 <= gap < @places()
+
+  @cut_after = none
+  if copies { fill_gap(edit @contents, edit @marks, edit @wear, gap) }
+
+  is_worn = @wear.has(@endurance)
+  for i, held in @contents {
+    @backup[i] = if is_worn { some(held) } else { none }
+  }
+
+  @safe_wear = if is_worn { 0 } else { @endurance - 1 }
+}
+
 // A leveller does this once, when it first takes the memory. It costs no wear.
 internal fn Memory.set_label(edit self, first: Registers) {
   require @label is none, first.fits(@places() - 1)

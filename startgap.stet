@@ -171,6 +171,33 @@ pub fn Leveller.plan_cut(edit self, after: Count) {
   @memory.plan_cut(after)
 }
 
+pub data NotTaken {}
+
+NotTaken is Shown {
+  fn text(self) -> LogLine { "no leveller has taken this memory" }
+}
+
+// Carries on from the memory's label and marks alone. It brings the power back, drops any planned
+// cut, and makes a move that's owed.
+pub fn Leveller.restart(take memory: Memory<Line>) -> Leveller<Line> fails NotTaken {
+  claim fails == (old memory.label is none)
+  claim if succeeds { result.memory.cut_after is none }
+
+  first = memory.label else fail NotTaken {}
+  lines = memory.places() - 1
+  var writes: i128 = 0
+  for mark in memory.marks { writes += mark }
+
+  Registers { start, gap, pace, countdown } = first.after(lines, writes)
+  rotation = Rotation { lines, start, gap }
+  memory.power_on(copies: countdown == 0, gap: gap)
+  if countdown == 0 {
+    return Leveller { memory, rotation: rotation.moved(), pace, countdown: pace }
+  }
+
+  Leveller { memory, rotation, pace, countdown }
+}
+
 // The registers are out of range for the memory, so they're damaged or belong to another one.
 pub data BadRegisters {}
 

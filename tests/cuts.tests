@@ -1,0 +1,128 @@
+// Power cuts and restarts, as an importer sees them.
+import startgap { Leveller, Memory, NoSuchLine, NotTaken, PowerOff, Registers, WornOut }
+
+fn fresh(lines: Int, pace: Int) -> Leveller<Int> { Leveller<Int>.new(lines, 0, 100, pace) }
+
+fn restarted(tallies: Leveller<Int>) -> Leveller<Int> { Leveller<Int>.restart(tallies.memory) }
+
+fn lines_of(tallies: Leveller<Int>) -> List<Int> {
+  var values = List<Int>()
+  for line in 0..tallies.lines() { values.push(tallies.read(line)) }
+  values
+}
+
+test "a write with the power off is lost, and a restart finds the ones before it" {
+  var tallies = fresh(lines: 3, pace: 2)
+  for line in 0..3 { tallies.write(line, 10 + line) }
+  tallies.plan_cut(0)
+  expect tallies.write(0, 99) fails PowerOff {}
+
+  tallies = restarted(tallies)
+  expect lines_of(tallies) == [10, 11, 12] and tallies.memory.wear == [1, 1, 0, 2]
+  expect tallies.registers() == Registers { start: 0, gap: 2, pace: 2, countdown: 1 }
+}
+
+test "a restart makes the move that's owed, and a second one changes nothing" {
+  var tallies = fresh(lines: 3, pace: 2)
+  tallies.write(2, 12)
+  tallies.plan_cut(1)
+  tallies.write(0, 10)
+  expect tallies.memory.wear == [1, 0, 1, 0]
+  expect tallies.write(1, 99) fails PowerOff {}
+  expect tallies.write(3, 99) fails NoSuchLine { line: 3 }
+  expect lines_of(tallies) == [10, 0, 12]
+
+  tallies = restarted(tallies)
+  expect lines_of(tallies) == [10, 0, 12] and tallies.memory.wear == [1, 0, 1, 1]
+  expect tallies.registers() == Registers { start: 0, gap: 2, pace: 2, countdown: 2 }
+  expect restarted(tallies) == tallies
+}
+
+test "the move that's owed may be the one that wraps around" {
+  var tallies = fresh(lines: 3, pace: 1)
+  tallies.plan_cut(7)
+  for n, line in [0, 1, 2, 2] { tallies.write(line, 10 + n) }
+  expect tallies.memory.wear == [1, 2, 1, 3]
+
+  tallies = restarted(tallies)
+  expect lines_of(tallies) == [10, 11, 13] and tallies.memory.wear == [2, 2, 1, 3]
+  expect tallies.registers() == Registers { start: 1, gap: 3, pace: 1, countdown: 1 }
+}
+
+test "a single line survives a cut before every move" {
+  var tallies = fresh(lines: 1, pace: 1)
+  for value in 1..=5 {
+    tallies.plan_cut(1)
+    tallies.write(0, value)
+    tallies = restarted(tallies)
+  }
+
+  expect lines_of(tallies) == [5] and tallies.memory.wear == [5, 5]
+  expect tallies.registers() == Registers { start: 0, gap: 0, pace: 1, countdown: 1 }
+}
+
+test "a million cuts leave a tally and its wear as they'd be with none" {
+  set_time_limit(120s)
+  var tallies = Leveller<Int>.new(lines: 16, blank: 0, endurance: 100_000)
+  for _ in 0..1_000_000 {
+    tallies.plan_cut(1)
+    tallies.write(3, tallies.read(3) + 1)
+    tallies = Leveller<Int>.restart(tallies.memory)
+  }
+
+  report = tallies.memory.wear_report()
+  expect tallies.read(3) == 1_000_000 and report.total == 1_010_000
+  expect tallies.registers() == Registers { start: 12, gap: 12, pace: 100, countdown: 100 }
+  expect "{report}" == "58,188 to 59,789 writes a place, 99.4% even"
+}
+
+test "a worn-out memory restarts, and its worn place is refused whenever there's power" {
+  var tallies = Leveller<Int>.new(lines: 2, blank: 0, endurance: 2, pace: 100)
+  for value in 1..=2 { tallies.write(0, value) }
+  tallies.plan_cut(1)
+  expect tallies.write(0, 3) fails WornOut { place: 0 }
+  tallies.write(1, 7)
+  expect tallies.write(0, 3) fails PowerOff {}
+
+  tallies = restarted(tallies)
+  expect tallies.registers() == Registers { start: 0, gap: 2, pace: 100, countdown: 97 }
+  expect tallies.write(0, 3) fails WornOut { place: 0 }
+  expect lines_of(tallies) == [2, 7]
+}
+
+test "the move that a restart makes may be what wears out the first place" {
+  var tallies = Leveller<Int>.new(lines: 1, blank: 0, endurance: 2, pace: 1)
+  var memory = tallies.memory
+  memory.write(1, -1)
+
+  tallies = Leveller<Int>.restart(memory)
+  tallies.plan_cut(1)
+  tallies.write(0, 5)
+  tallies = restarted(tallies)
+  expect tallies.write(0, 6) fails WornOut { place: 1 }
+  expect lines_of(tallies) == [5] and tallies.memory.wear == [1, 2]
+}
+
+test "a restart drops a cut that hasn't come yet" {
+  var tallies = fresh(lines: 3, pace: 2)
+  tallies.plan_cut(1)
+  expect restarted(tallies) == fresh(lines: 3, pace: 2)
+}
+
+test "the wear from direct writes doesn't mislead a restart" {
+  var tallies = fresh(lines: 3, pace: 2)
+  for line in 0..3 { tallies.write(line, 10 + line) }
+
+  var memory = tallies.memory
+  for _ in 0..each(1..=5) { memory.write(tallies.rotation.gap, -1) }
+  again = Leveller<Int>.restart(memory)
+  expect again.registers() == tallies.registers() and lines_of(again) == [10, 11, 12]
+}
+
+test "a memory that no leveller has taken can't be restarted" {
+  var memory = Memory<Int>.new(places: each(1, 4), blank: 0, endurance: 100)
+  memory.write(0, 5)
+  expect Leveller<Int>.restart(memory) fails NotTaken {}
+}
+
+expect "{NotTaken {}}" == "no leveller has taken this memory"
