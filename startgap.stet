@@ -198,7 +198,7 @@ pub fn Leveller.restart(take memory: Memory<Line>) -> Leveller<Line> fails NotTa
   Leveller { memory, rotation, pace, countdown }
 }
 
-// The registers are out of range for the memory, so they're damaged or belong to another one.
+// The registers are out of range for the memory, or aren't those of its last successful write.
 pub data BadRegisters {}
 
 BadRegisters is Shown {
@@ -222,27 +222,39 @@ pub fn Leveller.registers(self) -> Registers {
   Registers { start: rotation.start, gap: rotation.gap, pace: @pace, countdown }
 }
 
-// Carries on after the power was off. The registers have to have been saved after the last write,
-// since older ones may be in range and yet find the wrong lines.
+// Restarts a memory that a leveller has taken, if the registers were saved after the last
+// successful write. Any other memory is taken now, with any registers that are in range.
 pub fn Leveller.resume(take memory: Memory<Line>, saved: Registers) -> Leveller<Line>
     fails BadRegisters {
-  // It accepts just the registers that a leveller over so many places can have.
-  spec places = old memory.contents.size
+  spec before = old memory
+  spec places = before.contents.size
 
-  claim succeeds
-    == (0 <= saved.start < places - 1
-      and 0 <= saved.gap < places
-      and 1 <= saved.countdown <= saved.pace)
-
-  claim if succeeds {
-    identical(result.memory, old memory) and result.registers() == saved
+  // A bare memory accepts just the registers that a leveller over so many places can have.
+  claim if before.label is none {
+    succeeds
+      == (0 <= saved.start < places - 1
+        and 0 <= saved.gap < places
+        and 1 <= saved.countdown <= saved.pace)
   }
 
-  Registers { start, gap, pace, countdown } = saved
-  lines = LineCount.of(memory.places() - 1) else fail BadRegisters {}
-  if not saved.fits(lines) { fail BadRegisters {} }
+  claim if succeeds {
+    result.registers() == saved and result.memory.cut_after is none
+  }
 
-  Leveller { memory, rotation: Rotation { lines, start, gap }, pace, countdown }
+  claim if succeeds and before.label is none {
+    identical(result.memory.contents, before.contents)
+      and result.memory.wear == before.wear
+      and result.memory.endurance == before.endurance
+  }
+
+  if memory.label is none {
+    if not saved.fits(memory.places() - 1) { fail BadRegisters {} }
+    memory.set_label(saved)
+  }
+
+  leveller = Leveller<Line>.restart(memory) catch _ { never }
+  if leveller.registers() != saved { fail BadRegisters {} }
+  leveller
 }
 
 // The claims above are written in terms of these definitions, which are never compiled.

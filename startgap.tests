@@ -78,7 +78,6 @@ test "a write whose move would copy into a worn-out gap changes nothing" {
   expect tallies == before and tallies.read(0) == 3 and tallies.read(1) == 2
 }
 
-// NOTES.md asks the owner about this limit.
 test "once the gap is due to fill a worn-out place, every write is refused, however fresh the rest" {
   var tallies = Leveller<Int>.new(lines: 3, blank: 0, endurance: 10, pace: 10)
   for n in 1..=10 { tallies.write(2, n) }
@@ -234,14 +233,18 @@ test "a turnstile that restarts after every write levels as one that never does"
   }
 }
 
-// NOTES.md asks the owner about this limit.
-test "registers that were saved a lap ago are accepted, and find the wrong lines" {
-  var tallies = Leveller<Int>.new(lines: 3, blank: 0, endurance: unlimited, pace: 1)
+test "registers that were saved a lap ago are refused, and so is another pace" {
+  var tallies = Leveller<Int>.new(lines: 3, blank: 0, endurance: 100, pace: 1)
   stale = tallies.registers()
   for line in [0, 1, 2, 2] { tallies.write(line, 10 + line) }
 
-  restarted = Leveller<Int>.resume(tallies.memory, stale)
-  expect restarted.read(0) == 12 and restarted.read(1) == 10 and restarted.read(2) == 11
+  saved = Registers { start: 1, gap: 3, pace: 1, countdown: 1 }
+  expect stale == Registers { ..saved, start: 0 }
+  expect Leveller<Int>.resume(tallies.memory, stale) fails BadRegisters {}
+  expect Leveller<Int>.resume(tallies.memory, Registers { ..saved, pace: 2 }) fails BadRegisters {}
+
+  restarted = Leveller<Int>.resume(tallies.memory, saved)
+  expect restarted.read(0) == 10 and restarted.read(1) == 11 and restarted.read(2) == 12
 }
 
 expect "{BadRegisters {}}" == "the saved registers don't fit this memory"
@@ -263,7 +266,7 @@ test "registers that are out of range are refused" {
   expect Leveller<Int>.resume(memory, bad) fails BadRegisters {}
 }
 
-test "the registers that are accepted are just those that writing can lead to" {
+test "a bare memory accepts just the registers that writing can lead to, and a taken one its own" {
   lines = each(1..=3)
   pace = each(1..=3)
   var tallies = Leveller<Int>.new(lines, blank: 0, endurance: unlimited, pace: pace)
@@ -273,12 +276,15 @@ test "the registers that are accepted are just those that writing can lead to" {
     tallies.write(0, 1)
   }
 
+  bare = Memory<Int>.new(places: lines + 1, blank: 0, endurance: unlimited)
   numbers = [Int.min_value(), -1, 0, 1, 2, 3, 4, Int.max_value()]
   for start in numbers {
     for gap in numbers {
       for countdown in numbers {
         saved = Registers { start, gap, pace, countdown }
-        expect (Leveller<Int>.resume(tallies.memory, saved) succeeds) == reached.has(saved)
+        expect (Leveller<Int>.resume(bare, saved) succeeds) == reached.has(saved)
+        expect (Leveller<Int>.resume(tallies.memory, saved) succeeds)
+          == (saved == tallies.registers())
       }
     }
   }

@@ -1,5 +1,7 @@
 // Power cuts and restarts, as an importer sees them.
-import startgap { Leveller, Memory, NoSuchLine, NotTaken, PowerOff, Registers, WornOut }
+import startgap {
+  BadRegisters, Leveller, Memory, NoSuchLine, NotTaken, PowerOff, Registers, WornOut,
+}
 
 fn fresh(lines: Int, pace: Int) -> Leveller<Int> { Leveller<Int>.new(lines, 0, 100, pace) }
 
@@ -126,3 +128,38 @@ test "a memory that no leveller has taken can't be restarted" {
 }
 
 expect "{NotTaken {}}" == "no leveller has taken this memory"
+
+test "resuming makes an owed move, given the registers from after the write and not before" {
+  var tallies = fresh(lines: 3, pace: 1)
+  stale = tallies.registers()
+  tallies.plan_cut(1)
+  tallies.write(2, 12)
+  expect Leveller<Int>.resume(tallies.memory, stale) fails BadRegisters {}
+
+  saved = tallies.registers()
+  resumed = Leveller<Int>.resume(tallies.memory, saved)
+  expect resumed == restarted(tallies) and resumed.memory.wear == [0, 0, 1, 1]
+  expect Leveller<Int>.resume(resumed.memory, saved) == resumed
+}
+
+test "a leveller that began on a bare memory survives a cut" {
+  var memory = Memory<Int>.new(places: 4, blank: 0, endurance: 100)
+  memory.write(0, 5)
+
+  var tallies = Leveller<Int>.resume(memory, Registers { start: 2, gap: 1, pace: 5, countdown: 1 })
+  expect lines_of(tallies) == [0, 5, 0]
+  tallies.plan_cut(1)
+  tallies.write(0, 9)
+
+  tallies = restarted(tallies)
+  expect lines_of(tallies) == [9, 5, 0] and tallies.memory.wear == [1, 1, 0, 1]
+  expect tallies.registers() == Registers { start: 2, gap: 0, pace: 5, countdown: 5 }
+}
+
+test "resuming a bare memory brings the power back, and drops a planned cut" {
+  var memory = Memory<Int>.new(places: 4, blank: 0, endurance: 100)
+  memory.plan_cut(each(0, 1))
+
+  new = fresh(lines: 3, pace: 2)
+  expect Leveller<Int>.resume(memory, new.registers()) == new
+}
