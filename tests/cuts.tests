@@ -163,3 +163,40 @@ test "resuming a bare memory brings the power back, and drops a planned cut" {
   new = fresh(lines: 3, pace: 2)
   expect Leveller<Int>.resume(memory, new.registers()) == new
 }
+
+// Makes the same writes to a leveller that loses its power again and again, and to one that never
+// does. It begins from any registers, and goes on past the end of the memory's life.
+fn expect_cuts_unnoticed<Line: Plain + Equal>(line_of: fn(Int) -> Line) {
+  lines = each(1..=3)
+  pace = each(1..=3)
+  first = Registers { start: each(0..lines), gap: each(0..=lines), pace, countdown: each(1..=pace) }
+  var uncut = Leveller<Line>.resume(Memory<Line>.new(lines + 1, line_of(0), endurance: 12), first)
+  var cut = copy uncut, n = 0
+  for after in [1, 0, 2, 3, 1, 5, 4, 1, 7, 2, 1, 6, 3, 9, 1, 2] {
+    cut.plan_cut(after)
+    for _ in 0..=after {
+      n += 1
+      before = cut
+      if cut.write(n * n % 7 % lines, line_of(n)) succeeds {
+        uncut.write(n * n % 7 % lines, line_of(n))
+      } else {
+        expect cut == before
+      }
+
+      for line in 0..lines { expect cut.read(line) == uncut.read(line) }
+    }
+
+    cut = Leveller<Line>.restart(cut.memory)
+    expect cut == uncut
+  }
+
+  expect cut.memory.wear.has(12)
+}
+
+test "cuts leave no trace after a restart, in lines of any kind" {
+  match each(0..3) {
+    0 => expect_cuts_unnoticed<Int>(n => n)
+    1 => expect_cuts_unnoticed<[u8; 64]>(n => [u8(n); 64])
+    else => expect_cuts_unnoticed<Int?>(n => if n % 2 == 0 { none } else { n })
+  }
+}

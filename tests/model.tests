@@ -3,7 +3,16 @@
 import startgap { Leveller, Memory, NoSuchLine, PowerOff, Registers, WornOut }
 
 type Place { line: Int?, value: Int = 0, wear: Int = 0 }
-type Model { places: List<Place>, endurance: Int, pace: Int, writes: Int = 0 }
+
+type Model {
+  places: List<Place>,
+  endurance: Int,
+  pace: Int,
+  writes: Int = 0,
+  until_cut: Int? = none,
+  owes_move: Bool = false,
+}
+
 type Outcome = written | no_such_line(Int) | power_off | worn_out(Int)
 
 fn Model.new(lines: Int, endurance: Int, pace: Int) -> Model {
@@ -18,20 +27,46 @@ fn Model.gap(self) -> Int {
 
 fn Model.write(edit self, line: Int, value: Int) -> Outcome {
   at = @places.find_where(place => place.line == line) else return :no_such_line(line)
+  if @until_cut == 0 { return :power_off }
+
   gap = @gap()
   moves = (@writes + 1) % @pace == 0
   if moves and @places[gap].wear == @endurance { return :worn_out(gap) }
   if @places[at].wear == @endurance { return :worn_out(at) }
 
   @writes += 1
-  @places[at] = Place { line, value, wear: @places[at].wear + 1 }
-  if moves {
-    neighbour = (gap - 1).floor_mod(@places.size)
-    @places[gap] = Place { ..@places[neighbour], wear: @places[gap].wear + 1 }
-    @places[neighbour].line = none
-  }
-
+  @store(at, line, value)
+  @owes_move = moves
+  if moves and @until_cut != 0 { @move() }
   :written
+}
+
+fn Model.store(edit self, at: Int, line: Int?, value: Int) {
+  @places[at] = Place { line, value, wear: @places[at].wear + 1 }
+  @until_cut = @until_cut.map(left => left - 1)
+}
+
+fn Model.move(edit self) {
+  neighbour = (@gap() - 1).floor_mod(@places.size)
+  @store(@gap(), @places[neighbour].line, @places[neighbour].value)
+  @places[neighbour].line = none
+  @owes_move = false
+}
+
+fn Model.write_directly(edit self, at: Int, value: Int) -> Outcome {
+  if @until_cut == 0 { return :power_off }
+  if @places[at].wear == @endurance { return :worn_out(at) }
+  @store(at, @places[at].line, value)
+  :written
+}
+
+fn Model.plan_cut(edit self, after: Int) {
+  if @until_cut != 0 { @until_cut = after }
+}
+
+fn Model.restart(edit self) {
+  @until_cut = none
+  if @owes_move { @move() }
 }
 
 fn Model.held(self, line: Int) -> Int {
@@ -43,6 +78,17 @@ fn attempt<Line: Plain>(edit leveller: Leveller<Line>, line: Int, value: Line) -
   leveller.write(line, value) catch e {
     return match e {
       NoSuchLine(refusal) => :no_such_line(refusal.line)
+      PowerOff(_) => :power_off
+      WornOut(refusal) => :worn_out(refusal.place)
+    }
+  }
+
+  :written
+}
+
+fn attempt_directly(edit memory: Memory<Int>, place: Int, value: Int) -> Outcome {
+  memory.write(place, value) catch e {
+    return match e {
       PowerOff(_) => :power_off
       WornOut(refusal) => :worn_out(refusal.place)
     }
@@ -107,6 +153,46 @@ test "a memory that was worn before it was levelled has the plain version's resu
   for n, line in later {
     expect attempt(edit leveller, line, -n) == model.write(line, -n)
     expect_same(leveller, model)
+  }
+}
+
+type Step = write(AnyLine, Few) | plan_cut(Few) | restart | resume | tamper(List<AnyLine>)
+
+test "any cuts, restarts and direct writes have the plain version's results" (
+  lines: Few,
+  pace: Few,
+  endurance: ShortLife,
+  steps: List<Step>,
+) {
+  var leveller = Leveller<Int>.new(lines, 0, endurance, pace)
+  var model = Model.new(lines, endurance, pace), value = 0
+  for step in steps {
+    match step {
+      :write(line, times) => for _ in 0..times {
+        value += 1
+        expect attempt(edit leveller, line, value) == model.write(line, value)
+      }
+      :plan_cut(n) => {
+        leveller.plan_cut(n - 1)
+        model.plan_cut(n - 1)
+      }
+      :restart => leveller = Leveller<Int>.restart(leveller.memory)
+      :resume => leveller = Leveller<Int>.resume(leveller.memory, leveller.registers())
+      :tamper(picks) => {
+        var memory = leveller.memory
+        for pick in picks {
+          at = pick.floor_mod(lines + 1)
+          value += 1
+          expect attempt_directly(edit memory, at, value) == model.write_directly(at, value)
+        }
+
+        leveller = Leveller<Int>.restart(memory)
+      }
+    }
+
+    if step is :restart | :resume | :tamper(_) { model.restart() }
+    expect_same(leveller, model)
+    expect leveller.registers().countdown == pace - model.writes % pace
   }
 }
 
