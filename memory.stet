@@ -2,6 +2,7 @@
 
 must not panic
 
+import hint
 import ./registers { Registers }
 
 // How many writes a place survives.
@@ -190,6 +191,7 @@ internal inline fn Memory.write_and_copy(
     }
 
     // A cut is planned, or some place is worn out or is about to be.
+    hint.cold_path()
     other = if copies { gap } else { at }
     if @cut_after == 0 or @wear[other] >= @endurance or @wear[at] >= @endurance {
       if @backup[at] is some(before) { @contents[at] = before }
@@ -225,7 +227,8 @@ inline fn fill_gap<Line: Plain>(
   gap: Int,
 ) {
   require contents.size == wear.size, marks.size == wear.size, 0 <= gap < wear.size
-  require wear[gap] < Int.max_value(), marks[gap] < Int.max_value()
+  require wear[gap] < Int.max_value()
+  proved require marks[gap] <= wear[gap]
 
   contents[gap] = contents[if gap > 0 { gap - 1 } else { wear.size - 1 }]
   marks[gap] += 1
