@@ -7,7 +7,7 @@ data BadArguments {}
 
 BadArguments is Shown {
   fn text(self) -> LogLine {
-    "expected tallies, wide or worn, and then LINES PACE UPDATES"
+    "expected tallies, wide, worn, planned or restarts, and then LINES PACE UPDATES"
   }
 }
 
@@ -29,6 +29,22 @@ fn worn(lines: Int, pace: Int) -> Leveller<u64> {
   Leveller<u64>.resume(memory, Registers { start: 0, gap: lines, pace, countdown: pace })
 }
 
+// A leveller whose memory keeps its backup up to date, because a cut is planned.
+fn planned(lines: Int, pace: Int) -> Leveller<u64> {
+  var tallies = Leveller<u64>.new(lines, 0, endurance, pace)
+  tallies.plan_cut(Int.max_value())
+  tallies
+}
+
+// Cuts the power after every update, and restarts.
+fn restart_often(take tallies: Leveller<u64>, updates: Int) {
+  for _ in 0..updates {
+    tallies.plan_cut(1)
+    tallies.write(0, tallies.read(0) + 1)
+    tallies = Leveller<u64>.restart(tallies.memory)
+  }
+}
+
 fn main() {
   [kind, lines_text, pace_text, updates_text] = Env.args() else fail BadArguments {}
   lines = lines_text.to_int() else fail BadArguments {}
@@ -42,6 +58,8 @@ fn main() {
       block => [block[0] + 1; 8],
     )
     "worn" => update(worn(lines, pace), updates, tally => tally + 1)
+    "planned" => update(planned(lines, pace), updates, tally => tally + 1)
+    "restarts" => return restart_often(Leveller<u64>.new(lines, 0, endurance, pace), updates)
     else => fail BadArguments {}
   }
 

@@ -104,6 +104,27 @@ fn check_end_of_life() {
   }
 }
 
+// The same undoing serves a write that finds the power off. An odd count cuts a write from its
+// move.
+fn check_power_cuts() {
+  var cut = Leveller<[u8; 64]>.new(lines: 300, blank: block_of(0), endurance: updates, pace: 1)
+  var uncut = copy cut, cuts = 0
+  cut.plan_cut(0)
+  for line in scattered(300) {
+    add_one(edit cut, line) catch _ {
+      cuts += 1
+      cut = Leveller<[u8; 64]>.restart(cut.memory)
+      if cut != uncut { fail Mismatch { what: "the restart after cut {cuts}" } }
+      cut.plan_cut(cuts % 100)
+      continue
+    }
+
+    add_one(edit uncut, line)
+  }
+
+  if cuts < 10_000 { fail Mismatch { what: "the cuts" } }
+}
+
 // Picks lines in an order that a branch predictor can't learn.
 fn scattered(lines: LineCount) -> List<u16> {
   var rng = random.new(2027)
@@ -112,6 +133,7 @@ fn scattered(lines: LineCount) -> List<u16> {
 
 fn main() {
   check_end_of_life()
+  check_power_cuts()
   for pace in [100, 1] {
     _ = check_speed(Load { name: "Hammered", pace, order: List.filled(1000, u16(7)) })
   }

@@ -96,6 +96,31 @@ fn worn(load: Load, order: [u16]) -> Outcome {
   Outcome { tally: tallies.read(order[0]), wear: tallies.memory.wear_report() }
 }
 
+// Has a cut planned that never comes.
+fn planned(load: Load, order: [u16]) -> Outcome {
+  var tallies = Leveller<u64>.new(load.lines, 0, endurance, load.pace)
+  tallies.plan_cut(2 * load.updates + 1)
+  for _ in 0..load.updates / order.size {
+    for line in order { tallies.write(line, tallies.read(line) + 1) }
+  }
+
+  Outcome { tally: tallies.read(order[0]), wear: tallies.memory.wear_report() }
+}
+
+// Loses power after every update, and restarts.
+fn restarts(load: Load, order: [u16]) -> Outcome {
+  var tallies = Leveller<u64>.new(load.lines, 0, endurance, load.pace)
+  for _ in 0..load.updates / order.size {
+    for line in order {
+      tallies.plan_cut(1)
+      tallies.write(line, tallies.read(line) + 1)
+      tallies = Leveller<u64>.restart(tallies.memory)
+    }
+  }
+
+  Outcome { tally: tallies.read(order[0]), wear: tallies.memory.wear_report() }
+}
+
 // Makes a fresh leveller for every ten updates.
 fn brief(load: Load, order: [u16]) -> Outcome {
   var outcome = busy(Load { ..load, updates: 10 }, order[..10])
@@ -126,6 +151,8 @@ fn main() {
       "hasty" => time(name, Load { pace: 1 }, busy)
       "large" => time(name, Load { lines: 1 << 16, pace: 10 }, wide)
       "worn" => time(name, Load { updates: 4_000_000 }, worn)
+      "planned" => time(name, Load {}, planned)
+      "restarts" => time(name, Load { updates: 100_000 }, restarts)
       "tiny" => time(name, Load { lines: 1, updates: 4_000_000 }, brief)
       else => fail UnknownRun { name: "{name}" }
     }

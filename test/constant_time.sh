@@ -38,6 +38,22 @@ check tallies 100
 check tallies 1
 check wide 100
 check wide 1
+check planned 100
 
 # This pace keeps the gap away from the worn-out place, where it would refuse every write.
 check worn 10000
+
+# The same for a cut and a restart, over as many again after the first `writes`.
+per_restart() {
+  lines=$1 writes=$2
+  short=$(instructions restarts "$lines" 100 "$writes") || exit 1
+  long=$(instructions restarts "$lines" 100 $((2 * writes))) || exit 1
+  echo $(((long - short) / writes))
+}
+
+# A restart's work may grow in proportion to the places, but not with the writes made.
+early=$(per_restart 30 1000)
+late=$(per_restart 30 50000)
+large=$(per_restart 3000 1000)
+echo "$early instructions a restart early on, $late later, and $large for 100 times the lines"
+[ "$early" -gt 0 ] && [ "$late" -le $((early + 2)) ] && [ "$large" -le $((early * 100)) ]
