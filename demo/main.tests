@@ -1,6 +1,6 @@
 import system { FakeLog, FakeStdout }
 
-test "levelling lets the turnstile count fourteen times as many visitors" {
+test "levelling lets the turnstile count fourteen times as many visitors, and survive a power cut" {
   set_time_limit(120s)
   var stdout = FakeStdout.new()
   code = with Console = edit stdout, Log = FakeLog.new() { main() }
@@ -14,5 +14,8 @@ test "levelling lets the turnstile count fourteen times as many visitors" {
     "With levelling: worn out after 15,840,103 visitors",
     "  999,894 to 1,000,000 writes a place, 100.0% even",
     "The day tickets' tally still reads 14,256,092.",
+    "With a power cut: off after 1,000 visitors",
+    "  After a restart, the tallies add up to 1,000.",
+    "  The next visitor makes it 1,001.",
   ]
 }
