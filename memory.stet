@@ -3,7 +3,7 @@
 must not panic
 
 import hint
-import ./registers { Registers }
+import ./registers { Registers, replayed }
 
 // How many writes a place survives.
 pub type Endurance = Int where it >= 1
@@ -33,6 +33,11 @@ pub type Memory<Line: Plain> {
   claim every writes in @wear { writes <= @endurance }
   claim every place in 0..@wear.size { @marks[place] <= @wear[place] }
   claim if @label is some(first) { first.fits(@wear.size - 1) } else { @marks.sum() == 0 }
+
+  // A move is owed only while the power is off, and only to a place that can take it.
+  claim if recorded(@label, @marks) is some(now) and now.countdown == 0 {
+    @cut_after == 0 and @wear[now.gap] < @endurance
+  }
 
   // There's a backup just when a cut is planned or a place is worn out, and it's up to date.
   claim if @backup[0] is none {
@@ -116,6 +121,9 @@ pub fn Memory.plan_cut(edit self, after: Count) {
 // Brings the power back with no cut planned, and then, if `copies`, fills `gap` as a move does.
 internal fn Memory.power_on(edit self, copies: Bool, gap: Int) {
   require 0 <= gap < @places()
+  proved require recorded(@label, @marks) is some(now)
+    and copies == (now.countdown == 0)
+    and gap == now.gap
 
   @cut_after = none
   if copies { fill_gap(edit @contents, edit @marks, edit @wear, gap) }
@@ -176,6 +184,26 @@ internal inline fn Memory.write_and_copy(
   gap: Int,
 ) -> Bool fails PowerOff | WornOut {
   require 0 <= place < @places(), 0 <= gap < @places(), not copies or gap != place
+  proved require if marked {
+    recorded(@label, @marks) is some(now) and copies == (now.countdown == 1) and gap == now.gap
+  } else {
+    not copies
+  }
+
+  claim fails
+    == (old @cut_after == 0
+      or old @wear[place] == @endurance
+      or (copies and old @wear[gap] == @endurance))
+  claim if succeeds {
+    result == (copies and old @cut_after != 1)
+      and @marks.sum() == old @marks.sum() + Int(marked) + Int(result)
+  }
+
+  // A store and a copy are two steps of the replay.
+  prove if marked and copies and @label is some(first) {
+    replayed(first, @wear.size - 1, @marks.sum() + 1).countdown == 0
+      and replayed(first, @wear.size - 1, @marks.sum() + 2).countdown == first.pace
+  }
 
   @contents[place] = value
 
@@ -233,6 +261,13 @@ inline fn fill_gap<Line: Plain>(
   contents[gap] = contents[if gap > 0 { gap - 1 } else { wear.size - 1 }]
   marks[gap] += 1
   wear[gap] += 1
+}
+
+// The registers that a label and the marks record. Neither the wear nor the power comes into it.
+pub spec fn recorded(label: Registers?, marks: [Count]) -> Registers? {
+  first = label else return none
+  if not (marks.size <= max_places and first.fits(marks.size - 1)) { return none }
+  replayed(first, marks.size - 1, marks.sum())
 }
 
 // What's left of a planned cut after some writes.

@@ -3,13 +3,20 @@
 
 must not panic
 
-import ./startgap { Endurance, Leveller, LineCount, Memory, Pace, Rotation }
+import ./startgap {
+  Count, Endurance, Leveller, LineCount, Memory, Pace, Registers, Rotation, is_restart_of,
+}
 
 pub data Update<Line: Plain> { line: Int, value: Line }
 
-// Whether some place is worn out. Until then, every write to a line that exists is accepted.
+// Whether some place is worn out. Until then, and while there's power, any line can be written.
 pub spec fn has_worn_place<Line: Plain>(leveller: Leveller<Line>) -> Bool {
   leveller.memory.wear.has(leveller.memory.endurance)
+}
+
+// Whether the power is off, or is planned to go.
+pub spec fn has_cut<Line: Plain>(leveller: Leveller<Line>) -> Bool {
+  leveller.memory.cut_after is not none
 }
 
 // A line reads back its last write, whatever is then written to other lines or refused.
@@ -22,7 +29,9 @@ pub fn write_then_read<Line: Plain>(
   claim if result is some(read_back) {
     identical(read_back, value) and identical(leveller.held(line), value)
   } else {
-    not 0 <= line < leveller.lines() or has_worn_place(old leveller)
+    not 0 <= line < leveller.lines()
+      or has_worn_place(old leveller)
+      or old leveller.memory.cut_after == 0
   }
 
   leveller.write(line, value) catch _ { return none }
@@ -66,15 +75,16 @@ pub fn lap(before: Rotation) -> Rotation {
 }
 
 // Whatever is written, the memory takes exactly one extra write for each `pace` that are accepted.
-// That includes those that had been counted toward the next move already.
+// That includes those that had been counted toward the next move already. The last may be owed.
 pub fn count_accepted<Line: Plain>(edit leveller: Leveller<Line>, updates: [Update<Line>]) -> Size {
   spec before = old leveller
   spec counted = before.pace - before.countdown
 
-  claim leveller.memory.wear.sum()
+  claim leveller.memory.wear.sum() + Int(leveller.countdown == 0)
     == before.memory.wear.sum() + result + (counted + result) / before.pace
 
   claim has_worn_place(leveller)
+    or has_cut(before)
     or result == updates.count(update => 0 <= update.line < before.lines())
 
   var accepted = 0
@@ -83,7 +93,7 @@ pub fn count_accepted<Line: Plain>(edit leveller: Leveller<Line>, updates: [Upda
     invariant counted + accepted == moves * leveller.pace + leveller.pace - leveller.countdown
     invariant leveller.memory.wear.sum() == before.memory.wear.sum() + accepted + moves
 
-    spec is_due = leveller.countdown == 1
+    spec is_due = leveller.countdown == 1 and leveller.memory.cut_after != 1
     leveller.write(update.line, update.value) catch _ { continue }
     accepted += 1
     spec moves += Int(is_due)
@@ -92,11 +102,84 @@ pub fn count_accepted<Line: Plain>(edit leveller: Leveller<Line>, updates: [Upda
   accepted
 }
 
-// A leveller can always be resumed from its own memory and registers, and is then just as it was.
-pub fn power_cycle<Line: Plain>(leveller: Leveller<Line>) -> Leveller<Line> {
-  claim succeeds and identical(result, leveller)
+// A leveller's memory can be resumed with that leveller's registers, and with no others. Its lines
+// are kept, and unless there was a cut to drop, it's just as it was.
+pub fn power_cycle<Line: Plain>(leveller: Leveller<Line>, saved: Registers) -> Leveller<Line> {
+  claim succeeds == (saved == leveller.registers())
+  claim if succeeds and not has_cut(leveller) { identical(result, leveller) }
+  claim if succeeds {
+    result.lines() == leveller.lines()
+      and every line in 0..leveller.lines() { identical(result.held(line), leveller.held(line)) }
+  }
 
-  Leveller<Line>.resume(leveller.memory, leveller.registers())
+  Leveller<Line>.resume(leveller.memory, saved)
+}
+
+pub type Event<Line: Plain> = write(Update<Line>) | plan_cut(Count) | restart | resume
+
+// Wherever and however often the power is cut, a restart leaves just what the writes that succeeded
+// would have left with no cut. It returns both, and their lines, registers, marks and wear agree.
+pub fn rehearse_cuts<Line: Plain>(
+  first: Leveller<Line>,
+  events: [Event<Line>],
+) -> (Leveller<Line>, Leveller<Line>) {
+  proved require not has_cut(first)
+
+  claim succeeds and identical(result.0, result.1)
+
+  var cut = first, uncut = first
+  for event in events {
+    // The one with no cuts is always where a restart would take the other.
+    invariant not has_cut(uncut) and is_restart_of(uncut, cut.memory)
+
+    match event {
+      :write(update) => {
+        spec before = cut
+        cut.write(update.line, update.value) catch _ { continue }
+
+        // The power was on, so no move was owed, and the two began this write alike.
+        prove before.countdown > 0
+        prove uncut.rotation == before.rotation and uncut.countdown == before.countdown
+        prove every place in 0..=before.lines() {
+          identical(uncut.memory.contents[place], before.memory.contents[place])
+            and uncut.memory.marks[place] == before.memory.marks[place]
+            and uncut.memory.wear[place] == before.memory.wear[place]
+        }
+
+        uncut.write(update.line, update.value)
+        prove uncut.rotation == if cut.countdown == 0 { cut.rotation.moved() } else { cut.rotation }
+        prove every place in 0..=before.lines() {
+          uncut.memory.wear[place]
+            == cut.memory.wear[place] + Int(cut.countdown == 0 and place == cut.rotation.gap)
+        }
+
+        prove every place in 0..=before.lines() {
+          uncut.memory.marks[place]
+            == cut.memory.marks[place] + Int(cut.countdown == 0 and place == cut.rotation.gap)
+        }
+
+        prove every place in 0..=before.lines() {
+          identical(
+            uncut.memory.contents[place],
+            cut.memory.contents[
+              if cut.countdown == 0 and place == cut.rotation.gap {
+                uncut.rotation.gap
+              } else {
+                place
+              }
+            ],
+          )
+        }
+
+        prove is_restart_of(uncut, cut.memory)
+      }
+      :plan_cut(after) => cut.plan_cut(after)
+      :restart => cut = Leveller<Line>.restart(cut.memory)
+      :resume => cut = Leveller<Line>.resume(cut.memory, cut.registers())
+    }
+  }
+
+  (Leveller<Line>.restart(cut.memory), uncut)
 }
 
 pub type Door = shut | open(u8)
@@ -115,7 +198,9 @@ pub fn use_each_kind_of_line(gate: Gate) {
 }
 
 fn make_every_call<Line: Plain>(value: Line) {
-  var leveller = power_cycle(Leveller<Line>.new(lines: 1, blank: value, endurance: 1))
+  var leveller = Leveller<Line>.new(lines: 1, blank: value, endurance: 1)
+  _ = power_cycle(leveller, leveller.registers())
+  _ = rehearse_cuts(leveller, [])
   _ = write_steadily(edit leveller, [], [], least: [0], most: [0], place: 0)
   _ = write_then_read(edit leveller, 0, value, [])
   _ = count_accepted(edit leveller, [])
@@ -124,6 +209,7 @@ fn make_every_call<Line: Plain>(value: Line) {
 
   var memory = Memory<Line>.new(places: 1, blank: value, endurance: 1)
   if not memory.is_worn_out(0) { memory.write(0, value) }
+  memory.plan_cut(0)
   _ = memory.wear_report()
 }
 
@@ -143,11 +229,13 @@ pub fn hammer<Line: Plain>(edit leveller: Leveller<Line>, line: Int, values: [Li
   }
 
   claim if values.last() is some(last) {
-    has_worn_place(leveller) or identical(leveller.held(line), last)
+    has_worn_place(leveller) or has_cut(first) or identical(leveller.held(line), last)
   }
 
   spec var base = 0
   for value in values {
+    invariant has_cut(first) or not has_cut(leveller)
+
     // All places share `base`, and differ only by a part that's bounded.
     invariant every place in 0..=lines {
       added_wear(first, leveller, place) == base + uneven_wear(first, leveller, line, place)
@@ -228,7 +316,7 @@ pub fn write_steadily<Line: Plain>(
   most: [Size],
   place: Size,
 ) -> Size {
-  proved require values.size == order.size
+  proved require values.size == order.size and not has_cut(leveller)
   proved require place <= leveller.lines() and every line in order { line < leveller.lines() }
   proved require is_steady(order, leveller.lines(), leveller.pace, least, most)
 
@@ -255,7 +343,7 @@ pub fn write_steadily<Line: Plain>(
       1 + order[max(0, done - so_far)..done].count_of(tenant)
     }
 
-    invariant 0 <= done <= order.size
+    invariant 0 <= done <= order.size and not has_cut(leveller)
     invariant tour_so_far(first, place) + done
       == tours * (lines * lap) + tour_so_far(leveller, place)
 
@@ -374,7 +462,7 @@ spec fn tenant_of(rotation: Rotation, place: Int) -> Int {
 
 // How many writes there have been since line 0 last left a place.
 spec fn tour_so_far<Line: Plain>(leveller: Leveller<Line>, place: Int) -> Int {
-  require 0 <= place <= leveller.lines()
+  require 0 <= place <= leveller.lines(), leveller.countdown > 0
 
   claim 0 <= result < leveller.lines() * ((leveller.lines() + 1) * leveller.pace)
 

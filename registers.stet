@@ -21,6 +21,7 @@ internal fn Registers.after(self, lines: LineCount, writes: i128) -> Registers {
 
   claim result == replayed(self, lines, writes)
 
+  proof replay_in_one_go(self, lines, writes)
   since_move = writes + (@pace - @countdown)
   steps = since_move / (i128(@pace) + 1) + (lines - @gap)
   Registers {
@@ -31,7 +32,7 @@ internal fn Registers.after(self, lines: LineCount, writes: i128) -> Registers {
   }
 }
 
-// The same, one write at a time.
+// What `after` works out, one write at a time.
 pub spec fn replayed(first: Registers, lines: LineCount, writes: Int) -> Registers {
   require first.fits(lines)
 
@@ -47,4 +48,35 @@ pub spec fn replayed(first: Registers, lines: LineCount, writes: Int) -> Registe
 
   start = if last.start + 1 == lines { 0 } else { last.start + 1 }
   Registers { start, gap: lines, pace: last.pace, countdown: last.pace }
+}
+
+// The countdown, the gap and the start turn over like the wheels of an odometer.
+proof fn replay_in_one_go(first: Registers, lines: LineCount, writes: Int) {
+  require first.fits(lines), writes >= 0
+
+  spec now = replayed(first, lines, writes)
+  spec since_move = writes + (first.pace - first.countdown)
+  spec steps = since_move / (first.pace + 1) + (lines - first.gap)
+  spec laps = steps / (lines + 1) + first.start
+
+  claim now.countdown == first.pace - since_move % (first.pace + 1)
+  claim now.gap == lines - steps % (lines + 1)
+  claim now.start == laps % lines
+
+  if writes > 0 {
+    replay_in_one_go(first, lines, writes - 1)
+    count_on(since_move - 1, first.pace + 1)
+    if steps > 0 { count_on(steps - 1, lines + 1) }
+    if laps > 0 { count_on(laps - 1, lines) }
+  }
+}
+
+proof fn count_on(n: Int, base: Int) {
+  require n >= 0, base >= 1
+
+  claim if n % base == base - 1 {
+    (n + 1) % base == 0 and (n + 1) / base == n / base + 1
+  } else {
+    (n + 1) % base == n % base + 1 and (n + 1) / base == n / base
+  }
 }

@@ -8,7 +8,7 @@ pub module
 
 must not panic
 
-import ./memory
+import ./memory { counted_down, recorded }
 import ./registers
 import ./rotation
 
@@ -39,7 +39,9 @@ pub type Leveller<Line: Plain> {
   // The writes left to make, up to the one that moves the gap. It's 0 while that move is owed.
   pub readonly countdown: Int,
 } where memory.places() == rotation.lines + 1, 0 <= countdown <= pace
-  claim @countdown > 0 or not @memory.has_power()
+  // The memory alone always says what the registers are.
+  claim recorded(@memory.label, @memory.marks)
+    == Registers { start: @rotation.start, gap: @rotation.gap, pace: @pace, countdown: @countdown }
 
 pub data NoSuchLine { line: Int }
 
@@ -138,6 +140,19 @@ pub inline fn Leveller.write(edit self, line: Int, value: Line)
     }
   }
 
+  // The value is in the line's old place, and a move's copy matches the place that it leaves empty.
+  claim if succeeds {
+    identical(@memory.contents[before.rotation.place_of(line)], value)
+      and (not moves
+        or identical(@memory.contents[before.rotation.gap], @memory.contents[@rotation.gap]))
+  }
+
+  // A mark changes only as its place is written.
+  claim every place in 0..=@lines() {
+    @memory.marks[place] - before.memory.marks[place]
+      == @memory.wear[place] - before.memory.wear[place]
+  }
+
   // No write goes uncounted. A place changes only if it gains wear, even the one that's left empty.
   claim every place in 0..=@lines() {
     @memory.wear[place] > before.memory.wear[place]
@@ -147,7 +162,7 @@ pub inline fn Leveller.write(edit self, line: Int, value: Line)
   claim if succeeds {
     @countdown == (if moves { @pace } else { before.countdown - 1 })
       and @rotation == (if moves { before.rotation.moved() } else { before.rotation })
-      and @memory.cut_after == memory.counted_down(before.memory.cut_after, 1 + Int(moves))
+      and @memory.cut_after == counted_down(before.memory.cut_after, 1 + Int(moves))
   }
 
   if not 0 <= line < @lines() { fail NoSuchLine { line } }
@@ -167,6 +182,8 @@ pub fn Leveller.plan_cut(edit self, after: Count) {
   claim @memory.cut_after == if (old @memory).has_power() { after } else { 0 }
   claim identical(self, Leveller { ..old self, memory: @memory })
   claim identical(@memory.contents, old @memory.contents) and @memory.wear == old @memory.wear
+  claim @memory.marks == old @memory.marks and @memory.label == old @memory.label
+  claim @memory.endurance == old @memory.endurance
 
   @memory.plan_cut(after)
 }
@@ -180,8 +197,12 @@ NotTaken is Shown {
 // Carries on from the memory's label and marks alone. It brings the power back, drops any planned
 // cut, and makes a move that's owed.
 pub fn Leveller.restart(take memory: Memory<Line>) -> Leveller<Line> fails NotTaken {
-  claim fails == (old memory.label is none)
-  claim if succeeds { result.memory.cut_after is none }
+  spec before = old memory
+
+  claim fails == (before.label is none)
+  claim if succeeds {
+    result.memory.cut_after is none and is_restart_of(result, before)
+  }
 
   first = memory.label else fail NotTaken {}
   lines = memory.places() - 1
@@ -241,6 +262,7 @@ pub fn Leveller.resume(take memory: Memory<Line>, saved: Registers) -> Leveller<
     result.registers() == saved and result.memory.cut_after is none
   }
 
+  claim if succeeds and before.label is not none { is_restart_of(result, before) }
   claim if succeeds and before.label is none {
     identical(result.memory.contents, before.contents)
       and result.memory.wear == before.wear
@@ -264,6 +286,30 @@ pub spec fn Leveller.held(self, line: Int) -> Line {
   require 0 <= line < @lines()
 
   @memory.contents[@rotation.place_of(line)]
+}
+
+// The registers follow from the memory's label and marks, and only an owed move has been written.
+pub spec fn is_restart_of<Line: Plain>(leveller: Leveller<Line>, before: Memory<Line>) -> Bool {
+  Registers { start, gap, pace, countdown } = recorded(before.label, before.marks) else return false
+  lines = before.contents.size - 1
+  rotation = Rotation { lines, start, gap }
+  is_owed = countdown == 0
+  after = leveller.memory
+
+  leveller.rotation == (if is_owed { rotation.moved() } else { rotation })
+    and leveller.pace == pace
+    and leveller.countdown == (if is_owed { pace } else { countdown })
+    and after.label == before.label
+    and after.endurance == before.endurance
+    and every place in 0..=lines {
+      is_filled = is_owed and place == gap
+      identical(
+        after.contents[place],
+        before.contents[if is_filled { rotation.moved().gap } else { place }],
+      )
+        and after.marks[place] == before.marks[place] + Int(is_filled)
+        and after.wear[place] == before.wear[place] + Int(is_filled)
+    }
 }
 
 // Whether a place can take another write.
