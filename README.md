@@ -19,10 +19,11 @@ fn main() {
   Console.print("{tallies.read(3)}")               // 1000000
   Console.print("{tallies.memory.wear_report()}")  // 58,188 to 59,789 writes a place, 99.4% even
 
-  // The memory outlasts a restart, but the registers are yours to save.
-  saved = tallies.registers()
-  restarted = Leveller<u64>.resume(tallies.memory, saved)
-  Console.print("{restarted.read(3)}")  // 1000000
+  // Rehearse a power cut. The memory is all that a restart needs.
+  tallies.plan_cut(0)
+  tallies.write(3, 0) catch e { Console.print("{e}") }  // the power is off
+  tallies = Leveller<u64>.restart(tallies.memory)
+  Console.print("{tallies.read(3)}")  // 1000000
 }
 ```
 
@@ -33,10 +34,12 @@ any plain record.
 |-|-|
 | `Leveller<Line>.new(lines, blank, endurance, pace)` | Makes a fresh memory of `lines + 1` places that each survive `endurance` writes. `pace` is `default_pace(lines, endurance)` if left out. |
 | `read(line)` | Returns the line's last value, or fails with `NoSuchLine`. |
-| `write(line, value)` | Stores it, and moves the gap if that's due. It fails with `NoSuchLine` or `WornOut`, and then changes nothing. |
+| `write(line, value)` | Stores it, and moves the gap if that's due. It fails with `NoSuchLine`, `PowerOff` or `WornOut`, in that order, and then changes nothing. |
 | `memory.wear_report()` | Gives the `least`, `most` and `total` wear, and `evenness()`, which is the mean divided by the worst. `memory.wear` has each place's count. |
 | `rotation.place_of(line)` | Says where a line is now. A `Rotation` also works alone, to level a device of your own. |
-| `registers()`, `Leveller<Line>.resume(memory, saved)` | Carry a leveller over a restart. Save the registers after the last write: `resume` fails with `BadRegisters` if they're out of range, but can't tell that they're stale. |
+| `plan_cut(after)` | Cuts the power after so many more writes to places, in place of any earlier plan. A `Memory` has it too, and `memory.has_power()` says whether the power is on. |
+| `Leveller<Line>.restart(memory)` | Brings the power back, drops any planned cut, makes an owed move, and carries on. It fails with `NotTaken` if no leveller has taken the memory. |
+| `registers()`, `Leveller<Line>.resume(memory, saved)` | `resume` is a restart that fails with `BadRegisters` unless `saved` is from after the last successful write. It also takes a bare memory, with any registers that are in range. |
 
 `WornOut` marks the end of the memory's life. Every line can still be read, but once the gap is due
 to move and its place is worn out, all writes are refused.
@@ -53,9 +56,30 @@ to 2.2 million where a pace of 100 would stop it at 10,000. A pace that you give
 The rotation is predictable, so it's no defence against a writer who aims at one place on purpose, or
 against busy lines that happen to take turns in step with the stays.
 
+## Power cuts
+The firmware has nothing to save. Besides the contents, the memory keeps just two things:
+
+| What | Size | What it holds | When it's written |
+|-|-|-|-|
+| A *mark* on each place | 8 bytes | How many times a leveller has written that place | With the place's contents, as one write |
+| One *label* | 32 bytes | The registers that the first leveller began with | Once, when the memory is taken, at no cost in wear |
+
+A leveller always makes `pace` stores and then one copy, so the label and the sum of the marks settle
+its registers. The marks aren't the wear: a direct `memory.write` wears a place and leaves its mark alone.
+
+**The limit is that a place and its mark have to be written whole or not at all.** A write that's torn
+partway isn't simulated, and a restart wouldn't notice one.
+
+Toward a planned cut, storing a line counts one, and so does a move's copy or a direct write. When the
+count reaches zero the power is off until a restart or a resume. Writes then fail, but reads and the
+wear report still work. A write succeeds just when its line was stored. If the power goes before the
+move that it made due, that move is *owed*, and the restart makes it. Until then `rotation` says where
+the lines still are and `countdown` is 0, while `registers()` already counts the move as made.
+
 ## The demo
 demo/main.stet runs a turnstile until its memory wears out, and draws the wear. It counts 1.1
-million visitors without levelling, and 15.8 million with it.
+million visitors without levelling, and 15.8 million with it. Then a turnstile loses its power with a
+move owed, restarts from its memory, and still has its count.
 
     stet build demo/main.stet -o tmp/demo && tmp/demo
 
@@ -64,18 +88,23 @@ bench/main.stet times a turnstile's updates, each of which reads a line, adds on
 
     stet build bench/main.stet -o tmp/bench && tmp/bench
 
-| 50 million updates over 300 lines, 20 times | Time on a busy server |
-|-|-|
-| `busy`: 64-bit tallies, with eight updates in ten on four lines | 1.9 s |
-| `hammered`: 64-bit tallies, with one line alone | 3.7 s |
-| `wide`: 64-byte lines, in the first run's order | 2.3 s |
+| 50 million updates over 300 lines, 20 times | Time on a busy server | Before there were marks |
+|-|-|-|
+| `busy`: 64-bit tallies, with eight updates in ten on four lines | 1.8 s | 1.4 s |
+| `hammered`: 64-bit tallies, with one line alone | 2.5 s | 2.8 s |
+| `wide`: 64-byte lines, in the first run's order | 2.0 s | 1.6 s |
+| `planned`: as `busy`, with a cut planned | 4.8 s | |
 
-A hammered line is slowest because each update waits for the one before it.
+Both columns are the best of three on one machine. The marks add a fifth to a third to most runs. A
+hammered line is slower, and hides that cost, because each update waits for the one before it. A cut and
+a restart take 0.4 µs with 300 tallies (`restarts`), and 0.25 s with ten million 64-byte lines.
 
 `write` stores the line first, and undoes that if the write is refused, which lets the compiler edit
 a wide line where it lies. For the undo, the simulation keeps a private backup of the contents. So a
-place takes a little over twice its line's size, and 8 bytes for its wear. The backup is unused until
-the first place wears out. That write copies every line into it, and later ones take about twice as long.
+place takes a little over twice its line's size, and 8 bytes each for its mark and its wear. The backup
+is used only while a cut is planned or a place is worn out, and a restart doesn't learn from it. Planning
+the cut, or the write that wears out the first place, copies every line into it. Writes then take about
+three times as long.
 
 ## What's proved
 These hold for any number of lines, pace and endurance, and from any state that a leveller can be in,
@@ -86,22 +115,33 @@ including after a restart. The laws about many calls are in proved.stet.
 - A line reads back what was last written to it, whatever is written elsewhere and wherever the gap goes.
 - No two lines share a place, and none sits in the gap.
 - A lap of the gap, from wherever it is, moves every line one place on around the ring, not counting the gap.
-- A leveller that's resumed from its own memory and registers is just as it was.
+
+**Power cuts**
+- After any writes, cuts, restarts and resumes, a restart leaves just the leveller that the successful
+  writes would have left with no cut: the same lines, registers, marks and wear.
+- A restart's registers follow from the label and the marks alone, whatever direct writes were made.
+  It restores the power, drops any plan, and writes nothing but an owed move. It fails just when the
+  memory has no label, so never on one that a leveller has taken, however worn.
+- A store, a copy and a direct write each use one of a planned cut's count, and a later plan doesn't
+  bring the power back.
+- A mark changes only when a leveller writes its place, and nothing rewrites the label.
+- A leveller's memory can be resumed with that leveller's registers, and with no others. Unless a cut
+  was planned, the leveller is then just as it was.
 
 **Refusals**
 - A read or a write of a line that doesn't exist fails with `NoSuchLine`, which names that line. No
   other read fails.
-- Any other write fails just when a place that it needs is worn out, with a `WornOut` that names that
-  place, or the gap if there are two.
+- Any other write fails with `PowerOff` if the power is off. Otherwise it fails just when a place that it
+  needs is worn out, with a `WornOut` that names that place, or the gap if there are two.
 - A refused write changes nothing, and no place is written more often than its endurance.
-- `resume` accepts its registers just when `0 <= start < lines`, `0 <= gap <= lines` and
+- On a bare memory, `resume` accepts registers just when `0 <= start < lines`, `0 <= gap <= lines` and
   `1 <= countdown <= pace`, where `lines` is one less than the memory's places.
 - `read` and `write` never panic or allocate. Making or moving a `Rotation` allocates nothing either.
 
 **Wear**
 - A write never changes a place, even the gap, without adding to that place's wear.
 - There is exactly one extra write for each `pace` writes that are accepted, including those that the
-  countdown had already counted.
+  countdown had already counted. The last may be owed.
 - However long one line alone is hammered, the wear that this adds to any two places differs by at most
   `lines * pace + 1` writes. Wear that was uneven before isn't evened out.
 - With the default pace and a fresh memory, a hammered line doesn't wear out any place until every
@@ -111,26 +151,31 @@ including after a restart. The laws about many calls are in proved.stet.
   in any stay, and add them up over the lines as `least` and `most`. Until a write is refused, a run with
   `t` whole tours adds between `(t - 1) * (least + lines)` and `(t + 2) * (most + lines)` to every place.
   So in the long run a mix that's the same in every stay wears evenly, and `k` lines in the worst
-  order give a place at most `k` times its share.
+  order give a place at most `k` times its share. This is proved with no cut planned, and the first law
+  on power cuts carries it over to the rest.
 - The report's least, most and total wear are right.
 
 **Where the proofs stop.** They're for lines of `Int`, `u64`, `F64`, `[u8; 64]`, `Int?`, `Int??` and a
 record with mixed fields. The code only copies a line, and never looks inside it. Nothing is promised
-about registers that are stale, or a power cut in the middle of a write.
+about a place that's only partly written.
 
 **Only tested**
 - Constant time. test/constant_time.sh checks that the average update takes as few instructions, give
   or take two, with 300,000 lines as with 30. So it wouldn't see one slow write in each lap, and it
   leaves out the write that wears out the first place, which copies every line. It's skipped if
   there's no valgrind.
+- A restart's time. The same script checks that it takes as few instructions after 50,000 writes as
+  after 1,000, and at most 100 times as many with 100 times the lines.
 - The speed. test/full_size.sh allows 1.5 s for 50 million updates of tallies or 64-byte lines, over 30
   to 3,000 lines. Scattered over 30 or 300, wide lines may take three times as long as tallies.
 - That a random mix of busy lines wears nearly evenly. The proved bounds go by its most unusual stays,
   so they're much wider.
-- `evenness()`, and the text of the report and of the three failures.
+- `evenness()`, and the text of the report and of the five failures.
 
 The tests also compare the package with a plain version that keeps a table, to the end of the memory's
-life, on numbers, arrays, records and lines that can be `none`.
+life, on numbers, arrays, records and lines that can be `none`. On numbers, that includes any mix of
+cuts, restarts and direct writes.
 
 **Checked at run time,** by a panic, unless your own code proves it: that `lines`, `pace` and
-`endurance` are at least 1, and that a number passed straight to a `Rotation` or a `Memory` is in range.
+`endurance` are at least 1, that a cut's count isn't negative, and that a number passed straight to a
+`Rotation` or a `Memory` is in range.
