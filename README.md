@@ -90,14 +90,15 @@ bench/main.stet times a turnstile's updates, each of which reads a line, adds on
 
 | 50 million updates over 300 lines, 20 times | Time on a busy server | Before there were marks |
 |-|-|-|
-| `busy`: 64-bit tallies, with eight updates in ten on four lines | 1.8 s | 1.4 s |
-| `hammered`: 64-bit tallies, with one line alone | 2.5 s | 2.8 s |
-| `wide`: 64-byte lines, in the first run's order | 2.0 s | 1.6 s |
-| `planned`: as `busy`, with a cut planned | 4.8 s | |
+| `busy`: 64-bit tallies, with eight updates in ten on four lines | 1.7 s | 1.3 s |
+| `hammered`: 64-bit tallies, with one line alone | 2.6 s | 2.6 s |
+| `wide`: 64-byte lines, in the first run's order | 1.9 s | 1.5 s |
+| `planned`: as `busy`, with a cut planned | 4.3 s | |
 
-Both columns are the best of three on one machine. The marks add a fifth to a third to most runs. A
-hammered line is slower, and hides that cost, because each update waits for the one before it. A cut and
-a restart take 0.4 µs with 300 tallies (`restarts`), and 0.25 s with ten million 64-byte lines.
+Both columns are the best of three on one machine. The marks add about a quarter to most runs, and
+nearly a half where a wide record is rebuilt for each write or a place is worn out. A hammered line is
+slower, and hides that cost, because each update waits for the one before it. A cut and a restart take
+0.4 µs with 300 tallies (`restarts`), and 0.25 s with ten million 64-byte lines.
 
 `write` stores the line first, and undoes that if the write is refused, which lets the compiler edit
 a wide line where it lies. For the undo, the simulation keeps a private backup of the contents. So a

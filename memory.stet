@@ -2,7 +2,6 @@
 
 must not panic
 
-import hint
 import ./registers { Registers, replayed }
 
 // How many writes a place survives.
@@ -219,7 +218,6 @@ internal inline fn Memory.write_and_copy(
     }
 
     // A cut is planned, or some place is worn out or is about to be.
-    hint.cold_path()
     other = if copies { gap } else { at }
     if @cut_after == 0 or @wear[other] >= @endurance or @wear[at] >= @endurance {
       if @backup[at] is some(before) { @contents[at] = before }
