@@ -1,11 +1,13 @@
 # Notes
 
 ## Open questions
-- **Which registers are saved while a move is owed?** Firmware may save them after a write that was
-  cut short of its move, or after the restart that makes the move, and `resume` has to accept both and
-  nothing else. So `registers()` counts an owed move as made. The alternative is to accept two sets.
-- **Does resuming a bare memory drop a planned cut?** It has to bring the power back, and it's taken to
-  drop the plan too, as every other restart does. So plan a cut after resuming, and not before.
+- **How far can the gap be aged while a move is owed to it?** The ticket says to the endurance. But the
+  restart would then have to write a worn-out place, against rule 6, or leave the move unmade and refuse
+  every write, against rule 8. So ageing keeps back the one write that the move needs. The gap reads one
+  short of the endurance until the restart, which wears it out, just as if there had been no cut.
+- **May the ageing that wears out the first place be one slow call?** It's taken that it may, as a write
+  may in rule 7, since it copies every line in the same way. Otherwise every write would have to check for
+  that, and a program that ages nothing is to keep its speed.
 
 ## Rules that must always hold
 1. Every line reads back what was last written to it, even as the gap wraps around or the power is off.
@@ -19,13 +21,16 @@
 7. Finding a line takes two counters, constant time and no table, so tens of millions of updates take
    seconds at most. The countdown isn't a third counter, and the first wear-out may be one slow write.
 8. Wherever and however often the power is cut, a restart leaves the same lines, registers and wear as
-   if the writes that succeeded had been made with no cut.
+   if the writes that succeeded, and any ageing, had been made with no cut.
 9. Only the contents, a mark of at most sixteen bytes on each place, and one label of fixed size are
    kept. A mark is written only with its place's contents, and the label is never rewritten.
 10. A restart learns the registers from those alone, and never from the wear. It writes nothing but an
     owed move, works on a worn-out memory, and takes no longer as more writes are made.
 11. Once the power is off nothing is written, and only a restart or a resume brings it back.
 12. A memory that a leveller has taken is resumed only with the registers of its last successful write.
+13. Ageing a place changes nothing but that place's wear. It never fails, and but for the first wear-out,
+    a large number takes no longer than a small one.
+14. An aged place takes just as many more writes as one that came by the same wear through use.
 
 ## Other rules
 - A write wears its place even if it stores the value that was already there.
@@ -35,5 +40,6 @@
 - A refused write doesn't count toward the next move, or toward a planned cut.
 - A direct write to a place counts toward a planned cut, but not toward the next move.
 - A cut that's planned while the power is off does nothing.
+- Resuming a bare memory drops a planned cut, as every other restart does.
 - A restart or a resume that's refused leaves the power as it was.
 - Two memories are equal only if their marks, labels and planned cuts are too.
