@@ -19,7 +19,7 @@ pub type Memory<Line: Plain> {
   pub readonly marks: List<Count>,
   pub readonly label: Registers?,  // What the first leveller to take this memory began with.
   // The rest belongs to the simulation, and not to the device.
-  pub readonly wear: List<Count>,  // How often each place has been written.
+  pub readonly wear: List<Count>,  // How often each place has been written, plus any ageing.
   pub readonly cut_after: Count?,  // The writes left before a planned cut. At 0 the power is off.
   // These two let a write be undone.
   backup: List<Line?>,  // Like `contents` while a write may be refused, and otherwise all none.
@@ -115,6 +115,40 @@ pub fn Memory.plan_cut(edit self, after: Count) {
     for i, held in @contents { @backup[i] = held }
     @safe_wear = 0
   }
+}
+
+// Adds `writes` to a place's wear, stopping at the endurance. It isn't a write, so it needs no
+// power. If a move is owed to the place, it stops one short, and leaves that write for the restart.
+pub fn Memory.age(edit self, place: Int, writes: Count) {
+  require 0 <= place < @places()
+
+  claim never allocates
+  claim is_aged_from(self, old self, place, writes)
+
+  is_owed = not @has_power() and @recall() is some(now) and now.countdown == 0 and now.gap == place
+  @add_wear(place, writes, is_owed)
+}
+
+// Ages a place, for a caller that knows whether a move is owed to it.
+internal fn Memory.add_wear(edit self, place: Int, writes: Count, is_owed: Bool) {
+  require 0 <= place < @places()
+  proved require is_owed == @owes_move_to(place)
+
+  @wear[place] += min(writes, @endurance - Int(is_owed) - @wear[place])
+  if @wear[place] == @endurance and @backup[0] is none {
+    for i, held in @contents { @backup[i] = held }
+    @safe_wear = 0
+  }
+}
+
+// Works out the registers from the label and every mark, if a leveller has taken this memory.
+internal inline fn Memory.recall(self) -> Registers? {
+  claim result == recorded(@label, @marks)
+
+  first = try @label
+  var writes: i128 = 0
+  for mark in @marks { writes += mark }
+  first.after(@places() - 1, writes)
 }
 
 // Brings the power back with no cut planned, and then, if `copies`, fills `gap` as a move does.
@@ -268,12 +302,37 @@ pub spec fn recorded(label: Registers?, marks: [Count]) -> Registers? {
   replayed(first, marks.size - 1, marks.sum())
 }
 
+// Whether the power went before a move could fill this place.
+pub spec fn Memory.owes_move_to(self, place: Int) -> Bool {
+  recorded(@label, @marks) is some(now) and now.countdown == 0 and now.gap == place
+}
+
+// One place has gained so much wear, or all that it had room for, and nothing else has changed.
+pub spec fn is_aged_from<Line: Plain>(
+  after: Memory<Line>,
+  before: Memory<Line>,
+  place: Int,
+  writes: Int,
+) -> Bool {
+  limit = before.endurance - Int(before.owes_move_to(place))
+
+  identical(after.contents, before.contents)
+    and after.marks == before.marks
+    and after.label == before.label
+    and after.cut_after == before.cut_after
+    and after.endurance == before.endurance
+    and every other in 0..before.wear.size {
+      after.wear[other]
+        == if other == place { min(before.wear[other] + writes, limit) } else { before.wear[other] }
+    }
+}
+
 // What's left of a planned cut after some writes.
 pub spec fn counted_down(cut_after: Count?, writes: Int) -> Int? {
   if cut_after is some(left) { left - writes } else { none }
 }
 
-// A summary of a memory's wear, in writes to a place. The total includes a leveller's copies.
+// A summary of a memory's wear, in writes to a place. The total includes copies and ageing.
 pub data WearReport { places: Size, least: Count, most: Count, total: i128 }
 
 // This looks at every place, so call it now and then, and not on each write.

@@ -81,6 +81,47 @@ test "a worn-out place uses none of the count, and is only reported while the po
   expect memory.contents == [1, 3]
 }
 
+test "ageing adds to one place's wear, and stops at the endurance however large either is" {
+  most = Int.max_value()
+  (endurance, writes, wear) = each(
+    (10, 0, 1),
+    (10, 8, 9),
+    (10, 9, 10),
+    (10, 10, 10),
+    (10, most, 10),
+    (1, most, 1),
+    (most, most - 2, most - 1),
+    (most, most, most),
+  )
+
+  var memory = Memory<Int>.new(places: 3, blank: 0, endurance: endurance)
+  memory.write(1, 7)
+  memory.age(1, writes)
+  expect memory.contents == [0, 7, 0] and memory.wear == [0, wear, 0]
+  expect memory.marks == [0, 0, 0] and memory.label is none
+}
+
+test "an aged place takes as many more writes as a used one, and then keeps its last value" {
+  writes = each(0..=5)
+  var aged = Memory<Int>.new(places: 2, blank: 0, endurance: 5), used = copy aged
+  aged.age(1, writes)
+  for _ in 0..writes { used.write(1, 0) }
+  expect aged == used
+
+  for n in 1..=5 - writes { aged.write(1, n) }
+  expect aged.write(1, -1) fails WornOut { place: 1 }
+  expect aged.contents == [0, 5 - writes] and aged.wear == [0, 5]
+}
+
+test "ageing needs no power, and uses none of a planned cut" {
+  after = each(0, 1)
+  var memory = Memory<Int>.new(places: 2, blank: 0, endurance: 9)
+  memory.plan_cut(after)
+  memory.age(0, 4)
+  memory.age(1, 20)
+  expect memory.cut_after == after and memory.wear == [4, 9]
+}
+
 expect "{PowerOff {}}" == "the power is off"
 expect "{WornOut { place: 4 }}" == "place 4 is worn out"
 

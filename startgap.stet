@@ -204,13 +204,8 @@ pub fn Leveller.restart(take memory: Memory<Line>) -> Leveller<Line> fails NotTa
     result.memory.cut_after is none and is_restart_of(result, before)
   }
 
-  first = memory.label else fail NotTaken {}
-  lines = memory.places() - 1
-  var writes: i128 = 0
-  for mark in memory.marks { writes += mark }
-
-  Registers { start, gap, pace, countdown } = first.after(lines, writes)
-  rotation = Rotation { lines, start, gap }
+  Registers { start, gap, pace, countdown } = memory.recall() else fail NotTaken {}
+  rotation = Rotation { lines: memory.places() - 1, start, gap }
   memory.power_on(copies: countdown == 0, gap: gap)
   if countdown == 0 {
     return Leveller { memory, rotation: rotation.moved(), pace, countdown: pace }
