@@ -8,7 +8,7 @@ pub module
 
 must not panic
 
-import ./memory { counted_down, recorded }
+import ./memory { counted_down, is_aged_from, recorded }
 import ./registers
 import ./rotation
 
@@ -186,6 +186,19 @@ pub fn Leveller.plan_cut(edit self, after: Count) {
   claim @memory.endurance == old @memory.endurance
 
   @memory.plan_cut(after)
+}
+
+// Adds `writes` to the wear of any place, even the gap, stopping at the endurance. It isn't a
+// write, so it needs no power. If a move is owed, the gap stops one short until the restart makes
+// it.
+pub fn Leveller.age(edit self, place: Int, writes: Count) {
+  require 0 <= place <= @lines()
+
+  claim never allocates
+  claim identical(self, Leveller { ..old self, memory: @memory })
+  claim is_aged_from(@memory, old @memory, place, writes)
+
+  @memory.add_wear(place, writes, is_owed: @countdown == 0 and @rotation.gap == place)
 }
 
 pub data NotTaken {}

@@ -1,5 +1,5 @@
 // Ageing a place, as an importer sees it.
-import startgap { Leveller, Memory, NotTaken, Registers, WornOut }
+import startgap { Leveller, Memory, NotTaken, PowerOff, Registers, WornOut }
 
 fn fresh(pace: Int) -> Leveller<Int> { Leveller<Int>.new(lines: 3, blank: 0, endurance: 100, pace) }
 
@@ -7,6 +7,57 @@ fn lines_of(tallies: Leveller<Int>) -> List<Int> {
   var values = List<Int>()
   for line in 0..tallies.lines() { values.push(tallies.read(line)) }
   values
+}
+
+test "ageing shows in the wear and the report, and nowhere else" {
+  var tallies = fresh(pace: 2)
+  tallies.write(0, 10)
+  tallies.age(2, 40)
+  tallies.age(2, 0)
+
+  report = tallies.memory.wear_report()
+  expect lines_of(tallies) == [10, 0, 0] and tallies.memory.wear == [1, 0, 40, 0]
+  expect tallies.registers() == Registers { start: 0, gap: 3, pace: 2, countdown: 1 }
+  expect report.total == 41 and "{report}" == "0 to 40 writes a place, 25.6% even"
+}
+
+test "a place that's aged to one short of its endurance takes one more write" {
+  var tallies = fresh(pace: 100)
+  tallies.age(0, 99)
+  tallies.write(0, 7)
+  expect tallies.write(0, 8) fails WornOut { place: 0 }
+  expect tallies.read(0) == 7
+}
+
+test "the largest number wears a place out, and it keeps its data" {
+  var tallies = fresh(pace: 100)
+  tallies.write(1, 5)
+  tallies.age(1, 9_223_372_036_854_775_807)
+  expect tallies.memory.wear == [0, 100, 0, 0]
+  expect tallies.write(1, 6) fails WornOut { place: 1 }
+  tallies.write(0, 4)
+  expect lines_of(tallies) == [4, 5, 0]
+}
+
+test "a gap that's aged to its endurance refuses the write that would move it" {
+  var tallies = fresh(pace: 2)
+  tallies.age(3, 100)
+  tallies.write(0, 10)
+  expect tallies.write(1, 11) fails WornOut { place: 3 }
+  expect lines_of(tallies) == [10, 0, 0] and tallies.memory.wear == [1, 0, 0, 100]
+}
+
+test "ageing uses none of a cut, works with the power off, and lasts through a restart" {
+  var tallies = fresh(pace: 100)
+  tallies.plan_cut(1)
+  tallies.age(2, 30)
+  tallies.write(0, 10)
+  tallies.age(1, 20)
+  expect tallies.write(0, 11) fails PowerOff {}
+
+  tallies = Leveller<Int>.restart(tallies.memory)
+  expect lines_of(tallies) == [10, 0, 0] and tallies.memory.wear == [1, 20, 30, 0]
+  expect tallies.registers() == Registers { start: 0, gap: 3, pace: 100, countdown: 99 }
 }
 
 test "a bare memory that's been aged is still bare, and a leveller inherits its wear" {
@@ -37,4 +88,37 @@ test "ageing leaves the gap the one write that an owed move needs, and the resta
   expect tallies.write(2, 13) fails WornOut { place: 3 }
   tallies.write(0, 11)
   expect lines_of(tallies) == [11, 0, 12]
+}
+
+test "ageing with the power off ends as it would with no cut, whether or not a move is owed" {
+  var uncut = fresh(pace: each(1, 2)), cut = copy uncut
+  for n in 0..each(0..9) {
+    uncut.write(n % 3, n + 1)
+    cut.write(n % 3, n + 1)
+  }
+
+  cut.plan_cut(1)
+  cut.write(0, 10)
+  uncut.write(0, 10)
+
+  place = each(0..=3)
+  writes = 100 - cut.memory.wear[place] + each(-2..=1)
+  var alone = copy cut.memory
+  alone.age(place, writes)
+  cut.age(place, writes)
+  uncut.age(place, writes)
+  expect alone == cut.memory
+  expect Leveller<Int>.restart(cut.memory) == uncut
+  expect Leveller<Int>.resume(cut.memory, cut.registers()) == uncut
+}
+
+test "an old turnstile counts on to the end of its life, evenly" {
+  set_time_limit(120s)
+  var tallies = Leveller<Int>.new(lines: 300, blank: 0, endurance: 100_000_000)
+  for place in 0..=300 { tallies.age(place, 99_900_000) }
+  while tallies.write(0, tallies.read(0) + 1) succeeds {}
+
+  expect tallies.write(0, -1) fails WornOut { place: 0 }
+  expect tallies.read(0) == 27_099_100
+  expect "{tallies.memory.wear_report()}" == "99,990,900 to 100,000,000 writes a place, 100.0% even"
 }
