@@ -64,6 +64,14 @@ fn Model.plan_cut(edit self, after: Int) {
   if @until_cut != 0 { @until_cut = after }
 }
 
+// One write at a time, while the place has one to spare after any move that it's owed.
+fn Model.age(edit self, at: Int, writes: Int) {
+  owed = if @owes_move and at == @gap() { 1 } else { 0 }
+  for _ in 0..writes {
+    if @places[at].wear + owed < @endurance { @places[at].wear += 1 }
+  }
+}
+
 fn Model.restart(edit self) {
   @until_cut = none
   if @owes_move { @move() }
@@ -156,14 +164,38 @@ test "a memory that was worn before it was levelled has the plain version's resu
   }
 }
 
-type Step = write(AnyLine, Few) | plan_cut(Few) | restart | resume | tamper(List<AnyLine>)
+type Step =
+  | write(AnyLine, Few)
+  | plan_cut(Few)
+  | restart
+  | resume
+  | tamper(List<AnyLine>)
+  | age(AnyLine, ShortLife)
 
-test "any cuts, restarts and direct writes have the plain version's results" (
+test "any cuts, restarts, direct writes and ageing have the plain version's results" (
   lines: Few,
   pace: Few,
   endurance: ShortLife,
   steps: List<Step>,
 ) {
+  expect_same_after(steps, lines, pace, endurance)
+}
+
+// Generated steps seldom age the gap just as a move is owed, so this tries each place at each cut.
+test "ageing after a cut has the plain version's results" {
+  steps: List<Step> = [
+    :plan_cut(each(1..=6)),
+    :write(0, 6),
+    :age(each(0..=2), each(1..=6)),
+    :restart,
+    :write(1, 6),
+    :write(0, 6),
+  ]
+
+  expect_same_after(steps, lines: 2, pace: each(1, 2), endurance: 5)
+}
+
+fn expect_same_after(steps: [Step], lines: Few, pace: Few, endurance: ShortLife) {
   var leveller = Leveller<Int>.new(lines, 0, endurance, pace)
   var model = Model.new(lines, endurance, pace), value = 0
   for step in steps {
@@ -175,6 +207,14 @@ test "any cuts, restarts and direct writes have the plain version's results" (
       :plan_cut(n) => {
         leveller.plan_cut(n - 1)
         model.plan_cut(n - 1)
+      }
+      :age(pick, n) => {
+        at = pick.floor_mod(lines + 1)
+        var alone = copy leveller.memory
+        alone.age(at, n - 1)
+        leveller.age(at, n - 1)
+        model.age(at, n - 1)
+        expect alone == leveller.memory
       }
       :restart => leveller = Leveller<Int>.restart(leveller.memory)
       :resume => leveller = Leveller<Int>.resume(leveller.memory, leveller.registers())
