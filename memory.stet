@@ -135,7 +135,7 @@ internal fn Memory.add_wear(edit self, place: Int, writes: Count, is_owed: Bool)
   proved require is_owed == @owes_move_to(place)
 
   @wear[place] += min(writes, @endurance - Int(is_owed) - @wear[place])
-  if @wear[place] == @endurance and @backup[0] is none {
+  if @backup[0] is none and @wear[place] == @endurance {
     for i, held in @contents { @backup[i] = held }
     @safe_wear = 0
   }

@@ -7,7 +7,7 @@ data BadArguments {}
 
 BadArguments is Shown {
   fn text(self) -> LogLine {
-    "expected tallies, wide, worn, planned or restarts, and then LINES PACE UPDATES"
+    "expected tallies, wide, worn, planned, restarts or ageing, and then LINES PACE UPDATES"
   }
 }
 
@@ -45,6 +45,13 @@ fn restart_often(take tallies: Leveller<u64>, updates: Int) {
   }
 }
 
+// Ages one place after another, each by so many writes.
+fn age_often(lines: Int, writes: Int, calls: Int) {
+  var tallies = Leveller<u64>.new(lines, 0, endurance)
+  for n in 0..calls { tallies.age(n * 7919 % (lines + 1), writes) }
+  Console.print("{tallies.memory.wear_report().total} in all")
+}
+
 fn main() {
   [kind, lines_text, pace_text, updates_text] = Env.args() else fail BadArguments {}
   lines = lines_text.to_int() else fail BadArguments {}
@@ -60,6 +67,8 @@ fn main() {
     "worn" => update(worn(lines, pace), updates, tally => tally + 1)
     "planned" => update(planned(lines, pace), updates, tally => tally + 1)
     "restarts" => return restart_often(Leveller<u64>.new(lines, 0, endurance, pace), updates)
+    // This has no use for a pace, so that argument says how many writes to age by.
+    "ageing" => return age_often(lines, writes: pace, calls: updates)
     else => fail BadArguments {}
   }
 

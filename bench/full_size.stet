@@ -125,6 +125,21 @@ fn check_power_cuts() {
   if cuts < 10_000 { fail Mismatch { what: "the cuts" } }
 }
 
+// It also serves a place that was worn out by ageing, and not by any write.
+fn check_ageing() {
+  var blocks = Leveller<[u8; 64]>.new(lines: 300, blank: block_of(0), endurance: updates, pace: 100)
+  for line in scattered(300) { add_one(edit blocks, line) }
+  for place in 0..=300 { blocks.age(place, Int.max_value()) }
+
+  before = blocks
+  var refusals = 0
+  for line in 0..300 {
+    add_one(edit blocks, line) catch _ { refusals += 1 }
+  }
+
+  if refusals != 300 or blocks != before { fail Mismatch { what: "the aged lines' refusals" } }
+}
+
 // Picks lines in an order that a branch predictor can't learn.
 fn scattered(lines: LineCount) -> List<u16> {
   var rng = random.new(2027)
@@ -134,6 +149,7 @@ fn scattered(lines: LineCount) -> List<u16> {
 fn main() {
   check_end_of_life()
   check_power_cuts()
+  check_ageing()
   for pace in [100, 1] {
     _ = check_speed(Load { name: "Hammered", pace, order: List.filled(1000, u16(7)) })
   }

@@ -43,6 +43,15 @@ check planned 100
 # This pace keeps the gap away from the worn-out place, where it would refuse every write.
 check worn 10000
 
+# Ageing does no more work for the largest number than for 1, even in a large memory. The difference
+# between two runs also leaves out the one call that wears out the first place.
+least=$(per_update ageing 30 1)
+for lines in 30 300000; do
+  most=$(per_update ageing "$lines" 9223372036854775807)
+  echo "$least instructions to age by 1, and $most by the largest number with $lines lines"
+  [ "$most" -gt 0 ] && [ "$most" -le $((least + 2)) ] || exit 1
+done
+
 # The same for a cut and a restart, over as many again after the first `writes`.
 per_restart() {
   lines=$1 writes=$2
