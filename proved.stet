@@ -3,6 +3,7 @@
 
 must not panic
 
+import ./memory { is_aged_from }
 import ./startgap {
   Count, Endurance, Leveller, LineCount, Memory, Pace, Registers, Rotation, is_restart_of,
 }
@@ -115,10 +116,68 @@ pub fn power_cycle<Line: Plain>(leveller: Leveller<Line>, saved: Registers) -> L
   Leveller<Line>.resume(leveller.memory, saved)
 }
 
-pub type Event<Line: Plain> = write(Update<Line>) | plan_cut(Count) | restart | resume
+// Ageing a place leaves just the memory that so many writes of its own value would, including those
+// that are refused. It returns both, and no later call can tell them apart.
+pub fn age_or_use<Line: Plain>(
+  first: Memory<Line>,
+  place: Size,
+  writes: Count,
+) -> (Memory<Line>, Memory<Line>) {
+  proved require place < first.places() and first.cut_after is none
+
+  claim identical(result.0, result.1)
+
+  var aged = first, used = first
+  aged.age(place, writes)
+  for done in 0..writes {
+    invariant is_aged_from(used, first, place, done)
+
+    used.write(place, first.contents[place]) catch _ { continue }
+  }
+
+  (aged, used)
+}
+
+// An aged place takes the rest of its endurance in writes, no more and no fewer, and keeps the
+// last.
+pub fn age_then_use_up<Line: Plain>(
+  edit memory: Memory<Line>,
+  place: Size,
+  writes: Count,
+  value: Line,
+) -> Count {
+  proved require place < memory.places() and memory.cut_after is none
+
+  spec first = old memory
+  spec left = max(first.endurance - first.wear[place] - writes, 0)
+
+  claim result == left
+  claim identical(memory.contents[place], if left > 0 { value } else { first.contents[place] })
+
+  memory.age(place, writes)
+  var accepted = 0
+  loop {
+    invariant memory.cut_after is none and accepted + memory.endurance - memory.wear[place] == left
+    invariant identical(
+      memory.contents[place],
+      if accepted > 0 { value } else { first.contents[place] },
+    )
+
+    memory.write(place, value) catch _ { return accepted }
+    accepted += 1
+  }
+}
+
+pub type Event<Line: Plain> =
+  | write(Update<Line>)
+  | age(Size, Count)
+  | plan_cut(Count)
+  | restart
+  | resume
 
 // Wherever and however often the power is cut, a restart leaves just what the writes that succeeded
-// would have left with no cut. It returns both, and their lines, registers, marks and wear agree.
+// and any ageing would have left with no cut. It returns both, and their lines, registers, marks
+// and wear agree.
 pub fn rehearse_cuts<Line: Plain>(
   first: Leveller<Line>,
   events: [Event<Line>],
@@ -173,6 +232,10 @@ pub fn rehearse_cuts<Line: Plain>(
 
         prove is_restart_of(uncut, cut.memory)
       }
+      :age(place, writes) => if place <= cut.lines() {
+        cut.age(place, writes)
+        uncut.age(place, writes)
+      }
       :plan_cut(after) => cut.plan_cut(after)
       :restart => cut = Leveller<Line>.restart(cut.memory)
       :resume => cut = Leveller<Line>.resume(cut.memory, cut.registers())
@@ -209,6 +272,8 @@ fn make_every_call<Line: Plain>(value: Line) {
 
   var memory = Memory<Line>.new(places: 1, blank: value, endurance: 1)
   if not memory.is_worn_out(0) { memory.write(0, value) }
+  _ = age_or_use(memory, place: 0, writes: 0)
+  _ = age_then_use_up(edit memory, place: 0, writes: 0, value: value)
   memory.plan_cut(0)
   _ = memory.wear_report()
 }
