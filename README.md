@@ -38,6 +38,7 @@ any plain record.
 | `memory.wear_report()` | Gives the `least`, `most` and `total` wear, and `evenness()`, which is the mean divided by the worst. `memory.wear` has each place's count. |
 | `rotation.place_of(line)` | Says where a line is now. A `Rotation` also works alone, to level a device of your own. |
 | `plan_cut(after)` | Cuts the power after so many more writes to places, in place of any earlier plan. A `Memory` has it too, and `memory.has_power()` says whether the power is on. |
+| `age(place, writes)` | Adds so many writes to a place's wear, stopping at the endurance, and changes nothing else. It never fails. A `Memory` has it too. |
 | `Leveller<Line>.restart(memory)` | Brings the power back, drops any planned cut, makes an owed move, and carries on. It fails with `NotTaken` if no leveller has taken the memory. |
 | `registers()`, `Leveller<Line>.resume(memory, saved)` | `resume` is a restart that fails with `BadRegisters` unless `saved` is from after the last successful write. It also takes a bare memory, with any registers that are in range. |
 
@@ -76,6 +77,26 @@ wear report still work. A write succeeds just when its line was stored. If the p
 move that it made due, that move is *owed*, and the restart makes it. Until then `rotation` says where
 the lines still are and `countdown` is 0, while `registers()` already counts the move as made.
 
+## Ageing
+To rehearse an old turnstile, or one with a weak place, age it instead of making billions of writes:
+
+```stet
+var tallies = Leveller<u64>.new(lines: 300, blank: 0, endurance: 100_000_000)
+for place in 0..=300 { tallies.age(place, 99_900_000) }
+```
+
+`age` takes a place and not a line, so the gap can be aged too. It isn't a write: it works with the power
+on or off, and counts toward neither a planned cut nor the next move. The wear shows in the report and
+lasts through restarts, and a place that's aged to the endurance is worn out like any other.
+
+**While a move is owed, the gap's wear stops one short of the endurance.** That write is the move's. The
+restart makes it, and the gap is then worn out, just as if the power had stayed on.
+
+A call takes a few nanoseconds whatever the number, with two exceptions. The call that wears out the
+first place copies every line, as such a write does, unless a cut is planned (0.3 s for ten million 64-byte
+lines). And with the power off, a `Memory` that a leveller has taken adds up its marks on each call, to
+find an owed move (8 ms for ten million). So to age many places then, use the leveller's `age`.
+
 ## The demo
 demo/main.stet runs a turnstile until its memory wears out, and draws the wear. It counts 1.1
 million visitors without levelling, and 15.8 million with it. Then a turnstile loses its power with a
@@ -104,8 +125,8 @@ slower, and hides that cost, because each update waits for the one before it. A 
 a wide line where it lies. For the undo, the simulation keeps a private backup of the contents. So a
 place takes a little over twice its line's size, and 8 bytes each for its mark and its wear. The backup
 is used only while a cut is planned or a place is worn out, and a restart doesn't learn from it. Planning
-the cut, or the write that wears out the first place, copies every line into it. Writes then take about
-three times as long.
+the cut, or the write or ageing that wears out the first place, copies every line into it. Writes then
+take about three times as long.
 
 ## What's proved
 These hold for any number of lines, pace and endurance, and from any state that a leveller can be in,
@@ -118,8 +139,8 @@ including after a restart. The laws about many calls are in proved.stet.
 - A lap of the gap, from wherever it is, moves every line one place on around the ring, not counting the gap.
 
 **Power cuts**
-- After any writes, cuts, restarts and resumes, a restart leaves just the leveller that the successful
-  writes would have left with no cut: the same lines, registers, marks and wear.
+- After any writes, ageing, cuts, restarts and resumes, a restart leaves just the leveller that the
+  successful writes and the ageing would have left with no cut: the same lines, registers, marks and wear.
 - A restart's registers follow from the label and the marks alone, whatever direct writes were made.
   It restores the power, drops any plan, and writes nothing but an owed move. It fails just when the
   memory has no label, so never on one that a leveller has taken, however worn.
@@ -128,6 +149,13 @@ including after a restart. The laws about many calls are in proved.stet.
 - A mark changes only when a leveller writes its place, and nothing rewrites the label.
 - A leveller's memory can be resumed with that leveller's registers, and with no others. Unless a cut
   was planned, the leveller is then just as it was.
+
+**Ageing**
+- Ageing adds its number to one place's wear, up to the endurance, or one less if a move is owed to that
+  place. The other places' wear, the contents, marks, label, registers and planned cut stay as they were.
+- With no cut planned, it leaves just the memory that so many direct writes of the place's own value
+  would. The place then takes exactly the rest of its endurance in direct writes. A leveller's refusals,
+  below, go by the wear alone, however it came about.
 
 **Refusals**
 - A read or a write of a line that doesn't exist fails with `NoSuchLine`, which names that line. No
@@ -167,6 +195,8 @@ about a place that's only partly written.
   there's no valgrind.
 - A restart's time. The same script checks that it takes as few instructions after 50,000 writes as
   after 1,000, and at most 100 times as many with 100 times the lines.
+- Ageing's time. The same script checks that a leveller's `age` takes at most two more instructions for the
+  largest number, with 30 lines or 300,000, than for 1. It leaves out the call that wears out the first place.
 - The speed. test/full_size.sh allows 1.5 s for 50 million updates of tallies or 64-byte lines, over 30
   to 3,000 lines. Scattered over 30 or 300, wide lines may take three times as long as tallies.
 - That a random mix of busy lines wears nearly evenly. The proved bounds go by its most unusual stays,
@@ -175,8 +205,8 @@ about a place that's only partly written.
 
 The tests also compare the package with a plain version that keeps a table, to the end of the memory's
 life, on numbers, arrays, records and lines that can be `none`. On numbers, that includes any mix of
-cuts, restarts and direct writes.
+cuts, restarts, direct writes and ageing.
 
 **Checked at run time,** by a panic, unless your own code proves it: that `lines`, `pace` and
-`endurance` are at least 1, that a cut's count isn't negative, and that a number passed straight to a
-`Rotation` or a `Memory` is in range.
+`endurance` are at least 1, that a cut's count or an ageing's isn't negative, that an aged place exists,
+and that a number passed straight to a `Rotation` or a `Memory` is in range.
