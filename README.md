@@ -132,6 +132,9 @@ take about three times as long.
 These hold for any number of lines, pace and endurance, and from any state that a leveller can be in,
 including after a restart. The laws about many calls are in proved.stet.
 
+A *write* here is a leveller's, unless it's called *direct*. A direct `memory.write` goes around the
+leveller: it replaces whichever line is in that place, and a restart doesn't notice.
+
 **The data**
 - A new leveller's lines are blank. Its memory is unworn, and has the endurance that was asked for.
 - A line reads back what was last written to it, whatever is written elsewhere and wherever the gap goes.
@@ -165,28 +168,29 @@ including after a restart. The laws about many calls are in proved.stet.
 - A refused write changes nothing, and no place is written more often than its endurance.
 - On a bare memory, `resume` accepts registers just when `0 <= start < lines`, `0 <= gap <= lines` and
   `1 <= countdown <= pace`, where `lines` is one less than the memory's places.
-- `read` and `write` never panic or allocate. Making or moving a `Rotation` allocates nothing either.
+- A leveller's `read` and `write` never panic or allocate. Making or moving a `Rotation` allocates nothing
+  either.
 
 **Wear**
 - A write never changes a place, even the gap, without adding to that place's wear.
-- There is exactly one extra write for each `pace` writes that are accepted, including those that the
-  countdown had already counted. The last may be owed.
+- There is exactly one extra write for each `pace` writes that are accepted. The last may still be owed.
 - However long one line alone is hammered, the wear that this adds to any two places differs by at most
-  `lines * pace + 1` writes. Wear that was uneven before isn't evened out.
+  `lines * pace + 1` writes.
 - With the default pace and a fresh memory, a hammered line doesn't wear out any place until every
-  place is within `max(endurance / 10, lines) + 1` writes of its end.
-- Several busy lines wear the places as evenly as their mix is steady. Call `lines * pace` writes in a
-  row a *stay*, and `lines + 1` stays a *tour*. Take the fewest and the most writes that each line gets
-  in any stay, and add them up over the lines as `least` and `most`. Until a write is refused, a run with
-  `t` whole tours adds between `(t - 1) * (least + lines)` and `(t + 2) * (most + lines)` to every place.
-  So in the long run a mix that's the same in every stay wears evenly, and `k` lines in the worst
-  order give a place at most `k` times its share. This is proved with no cut planned, and the first law
-  on power cuts carries it over to the rest.
+  place is within `max(endurance / 10, lines) + 1` writes of its end. That promises nothing if a place
+  survives fewer writes than there are lines.
+- Several busy lines wear the places evenly in the long run if their mix is *steady*: the same in any
+  `lines * pace` writes in a row, wherever those begin. In the worst order, `k` busy lines give a place at
+  most `k` times its share in the long run. `write_steadily` in proved.stet has the exact bounds for any mix.
 - The report's least, most and total wear are right.
 
 **Where the proofs stop.** They're for lines of `Int`, `u64`, `F64`, `[u8; 64]`, `Int?`, `Int??` and a
 record with mixed fields. The code only copies a line, and never looks inside it. Nothing is promised
 about a place that's only partly written.
+
+The rules on even wear are about the wear that writes add, until one is refused. Uneven wear from earlier
+use, ageing or direct writes isn't evened out. The default pace doesn't allow for such wear either, so in
+an aged memory a hammered line may wear out its place before it's ever moved.
 
 **Only tested**
 - Constant time. test/constant_time.sh checks that the average update takes as few instructions, give
@@ -199,8 +203,9 @@ about a place that's only partly written.
   largest number, with 30 lines or 300,000, than for 1. It leaves out the call that wears out the first place.
 - The speed. test/full_size.sh allows 1.5 s for 50 million updates of tallies or 64-byte lines, over 30
   to 3,000 lines. Scattered over 30 or 300, wide lines may take three times as long as tallies.
-- That a random mix of busy lines wears nearly evenly. The proved bounds go by its most unusual stays,
+- That a random mix of busy lines wears nearly evenly. The proved bounds go by its least steady stretches,
   so they're much wider.
+- That cuts leave no trace when direct writes are mixed in with them.
 - `evenness()`, and the text of the report and of the five failures.
 
 The tests also compare the package with a plain version that keeps a table, to the end of the memory's
