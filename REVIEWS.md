@@ -41,3 +41,57 @@ The package was added to a separate project, and called from there, mostly on op
   "100.0% even". README.md's first example and the demo print what it says.
 
 A torn write can't be tried, since it isn't simulated.
+
+## 2027-01-06, at 74b91fe
+**One bug found,** by looking where the review above didn't. No call gave a wrong answer.
+
+### Bug: a program that adds the package and writes a line can't be released
+**Input.** Make a project with `stet new app tool`, and remove its sample tests and rules. Run
+`stet add PATH/TO/THIS/FOLDER turnstile/startgap`, put README.md's first example in src/main.stet, and run
+`stet release`.
+
+**The right answer** is a release. SPEC.md asks for "a package that other programs import", and these are
+README.md's own directions and example.
+
+**What it did.** Nothing is released. It gives this error, and the same at 265:17, 279:15 and 294:3:
+
+    deps/turnstile.startgap/memory.stet:249:19: error: unproved: This arithmetic may overflow, and
+    `must not panic` covers it. This is in package `turnstile/startgap`. Its author needs to fix it.
+
+- One `write(0, 1)` on a new three-line leveller is enough to fail. So is one `restart` (lines 151 and 294).
+  A larger caller failed at startgap.stet:171 too. Small ones that only read, age or plan a cut are released.
+- The caller's `stet prove` says "NOT READY". Its `stet build` works, and the example prints the right answers.
+- It still fails with `--thorough` or `--fresh`, after `stet prove deps` passes, with proofs/ copied over, from
+  the archive that `stet publish` writes, and with the package marked `trusted`. The trusted archive fails on
+  the claim at memory.stet:157.
+- In the package's own folder, it and its demo are both released, so the fault doesn't show there.
+- The one-write program is released with the package at be1f124, before power cuts, and not at ceb218a.
+
+### For the owner to decide
+1. **A planned cut slows wide lines far more than README.md's "about three times".** 50 million busy updates
+   over 300 lines take 3.7 times as long with 64-byte lines, 10 times with 512, and 40 times with 4,096 (0.2 s
+   becomes 8 s). In shorter runs, a worn-out place cost about the same.
+2. **In a short-lived memory, a slower pace can beat the default on both evenness and life.** 300 lines,
+   endurance 900, line 0 hammered: the default of 1 counts to 90,600 at "66.9% even", and a pace of 2 to 180,600
+   at "100.0% even". That's README.md's formula, but rule 5 in NOTES.md could be read as ruling it out.
+3. **Busy lines in step with the stays can undo all the levelling,** which is worse than the 52% above. 24 lines,
+   endurance 1,000,000: write each 2,500 times, from line 23 down to 0, and repeat. The memory's life ends after
+   1,041,283 writes at "4.2% even". With no levelling, those turns would last for 24 million.
+4. **A direct write replaces a line with no warning.** Three lines, pace 1: write 10, 11 and 12, copy the
+   leveller's memory, write 99 to its place 2, and restart it. The lines read 10, 99, 12, as README.md warns.
+5. **A caller can't export `PowerOff`, `WornOut`, `Registers`, `WearReport` or `Count` to Python.** With one in an
+   `export fn`'s signature, `stet build --lib python` fails with `not-exportable`. A wrapper with its own types
+   works, and README.md promises nothing about other languages.
+
+### What was tried
+All of it was called from separate projects that had added the package.
+- 6.6 million random writes, cuts, ageings, restarts and resumes against a new table model, with up to 300 lines
+  of eleven kinds, such as `i128`, `Char` and ranged numbers. The answers were right, and the same on plain,
+  `--dev`, `--min`, `--no-avx512`, JavaScript and Wasm builds.
+- Twenty ways for a caller to change a read-only field or reach an internal name. None compiles.
+- A leveller in a record, a list, a map and a shared port, with 300 and 30,000 lines, and no slow hidden copy.
+  Eight tasks that shared one, among cuts and restarts, lost no count.
+- Wide lines swapped, reversed, and written again after a refusal, and lines of up to a megabyte.
+- A refused resume and then a right one, registers saved as JSON, and a `Rotation` alone, on a device of its
+  own and at its largest size.
+- Whole lives under hourly, daily, random and skewed traffic, and the memory that ten million lines take.
