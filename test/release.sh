@@ -1,0 +1,95 @@
+#!/bin/sh
+# Releases programs that use the package, each as the whole of a separate project, and runs them.
+# A caller's release proves the package's guards again, and takes less for granted than the proofs
+# in this folder do, so those can't show that it will pass.
+set -e
+
+package=$PWD
+work=$(mktemp -d)
+trap 'rm -rf "$work"' EXIT
+
+stet new "$work/app" tool empty >/dev/null
+cd "$work/app"
+stet add "$package" turnstile/startgap >"$work/log" 2>&1 || { cat "$work/log"; exit 1; }
+
+failures=0
+
+# Takes a name and what the program should print, and reads the program from standard input.
+check() {
+  name=$1 expected=$2
+  rm -rf out proofs
+  cat >src/main.stet
+  if ! stet release >"$work/log" 2>&1; then
+    echo "$name wasn't released:"
+    cat "$work/log"
+    failures=$((failures + 1))
+  elif ! printed=$(out/main) || [ "$printed" != "$expected" ]; then
+    printf '%s printed\n%s\nand should have printed\n%s\n' "$name" "$printed" "$expected"
+    failures=$((failures + 1))
+  fi
+}
+
+check "README.md's first example" "1000000
+58,188 to 59,789 writes a place, 99.4% even
+the power is off
+1000000" <<END
+$(awk '/^```/ { if (is_inside) exit; is_inside = 1; next } is_inside' "$package/README.md")
+END
+
+check "One write" 1 <<'END'
+import turnstile/startgap { Leveller }
+
+fn main() {
+  var tallies = Leveller<u64>.new(lines: 3, blank: 0, endurance: 100)
+  tallies.write(0, 1)
+  Console.print("{tallies.read(0)}")
+}
+END
+
+check "One restart" "0 Registers { start: 0, gap: 3, pace: 3, countdown: 3 }" <<'END'
+import turnstile/startgap { Leveller }
+
+fn main() {
+  first = Leveller<u64>.new(lines: 3, blank: 0, endurance: 100)
+  tallies = Leveller<u64>.restart(first.memory)
+  Console.print("{tallies.read(0)} {tallies.registers()}")
+}
+END
+
+rehearsal="[1, 0, 0, 99]
+[1, 0, 0, 100] Registers { start: 0, gap: 2, pace: 1, countdown: 1 }
+place 3 is worn out
+true true true"
+
+check "A rehearsal with three kinds of line" "$rehearsal
+$rehearsal
+$rehearsal" <<'END'
+import turnstile/startgap { Leveller }
+
+data Tally { count: Int, is_open: Bool }
+
+fn rehearse<Line: Plain + Equal>(zero: Line, ten: Line) {
+  var tallies = Leveller<Line>.new(lines: 3, blank: zero, endurance: 100, pace: 1)
+  tallies.plan_cut(1)
+  tallies.write(0, ten)
+  tallies.age(3, 100)
+  Console.print("{tallies.memory.wear}")
+
+  tallies = Leveller<Line>.restart(tallies.memory)
+  saved = tallies.registers()
+  Console.print("{tallies.memory.wear} {saved}")
+
+  var memory = tallies.memory
+  memory.write(3, ten) catch e { Console.print("{e}") }
+  tallies = Leveller<Line>.resume(memory, saved)
+  Console.print("{tallies.read(0) == ten} {tallies.read(1) == zero} {tallies.read(2) == zero}")
+}
+
+fn main() {
+  rehearse<u8>(0, 10)
+  rehearse<[u8; 512]>([0; 512], [10; 512])
+  rehearse(Tally { count: 0, is_open: false }, Tally { count: 10, is_open: true })
+}
+END
+
+[ "$failures" -eq 0 ]
