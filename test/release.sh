@@ -92,4 +92,86 @@ fn main() {
 }
 END
 
+# A release covers only the code that its program reaches, for the lines that it has. So each of
+# README.md's calls is made alone, and then they're all made with each kind of line.
+calls='_ = fresh(value).read(0)
+var tallies = fresh(value); for _ in 0..9 { tallies.write(0, value) }
+_ = fresh(value).memory.wear_report().evenness()
+_ = fresh(value).rotation.place_of(0); _ = Rotation.new(3).moved(); _ = default_pace(3, 100)
+var tallies = fresh(value); tallies.plan_cut(1); _ = tallies.memory.has_power()
+var tallies = fresh(value); tallies.age(3, 100)
+_ = Leveller<Line>.restart(fresh(value).memory)
+_ = Leveller<Line>.resume(fresh(value).memory, fresh(value).registers())
+_ = Leveller<Line>.resume(bare(value), Registers { start: 1, gap: 2, pace: 3, countdown: 1 })
+var memory = bare(value); memory.write(0, value)
+var memory = bare(value); memory.plan_cut(1); _ = memory.has_power()
+var memory = bare(value); memory.age(3, 100); _ = memory.is_worn_out(3)'
+
+kinds='<Bool>(false)
+<i128>(0)
+<F32>(0.0)
+<Die>(1)
+<Bool??>(none)
+<Door>(:shut)
+<(u8, Char)>((0, Char(0)))
+<Empty>(Empty {})
+<Gate>(Gate {})
+<[u8; 4096]>([0; 4096])'
+
+# Writes a program that makes all of the first argument's calls with each of the second's kinds.
+program() {
+  cat <<END
+import turnstile/startgap { Leveller, Memory, Registers, Rotation, default_pace }
+
+pub type Die = Int where 1 <= it <= 6
+pub type Door = shut | open(u8)
+pub data Empty {}
+pub data Gate { door: Door = :shut, rates: [F64; 3] = [0.0; 3], from: Int = 0, to: Int = 0 }
+  where from <= to
+
+pub fn fresh<Line: Plain>(value: Line) -> Leveller<Line> { Leveller<Line>.new(3, value, 100) }
+pub fn bare<Line: Plain>(value: Line) -> Memory<Line> { Memory<Line>.new(4, value, 100) }
+
+$(echo "$1" | awk '{ print "fn call" NR "<Line: Plain>(value: Line) { _ = value; " $0 " }" }')
+
+fn make_calls<Line: Plain>(value: Line) {
+$(echo "$1" | awk '{ print "  call" NR "(value)" }')
+}
+
+fn main() {
+$(echo "$2" | sed 's/^/  make_calls/')
+  Console.print("done")
+}
+END
+}
+
+while read -r call; do
+  check "$call" done <<END
+$(program "$call" '<u64>(0)')
+END
+done <<END
+$calls
+END
+
+check "Every call with every kind of line" done <<END
+$(program "$calls" "$kinds")
+END
+
+# This has the release show that nothing in the program can panic, in the package or out of it.
+check "A program that must not panic" 1 <<'END'
+must not panic
+
+import turnstile/startgap { Leveller }
+
+fn main() {
+  var tallies = Leveller<u64>.new(lines: 3, blank: 0, endurance: 100, pace: 1)
+  tallies.plan_cut(1)
+  tallies.write(0, 1)
+  tallies.age(3, 100)
+  tallies = Leveller<u64>.restart(tallies.memory)
+  tallies = Leveller<u64>.resume(tallies.memory, tallies.registers())
+  Console.print("{tallies.read(0)}")
+}
+END
+
 [ "$failures" -eq 0 ]
