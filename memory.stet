@@ -2,7 +2,7 @@
 
 must not panic
 
-import ./registers { Registers, replayed }
+import ./registers { Registers, is_in_range, replayed }
 
 // How many writes a place survives.
 pub type Endurance = Int where it >= 1
@@ -31,7 +31,7 @@ pub type Memory<Line: Plain> {
     1 <= wear.size <= max_places
   claim every writes in @wear { writes <= @endurance }
   claim every place in 0..@wear.size { @marks[place] <= @wear[place] }
-  claim if @label is some(first) { first.fits(@wear.size - 1) } else { @marks.sum() == 0 }
+  claim if @label is some(first) { is_in_range(first, @wear.size - 1) } else { @marks.sum() == 0 }
 
   // A move is owed only while the power is off, and only to a place that can take it.
   claim if recorded(@label, @marks) is some(now) and now.countdown == 0 {
@@ -298,7 +298,7 @@ inline fn fill_gap<Line: Plain>(
 // The registers that a label and the marks record. Neither the wear nor the power comes into it.
 pub spec fn recorded(label: Registers?, marks: [Count]) -> Registers? {
   first = label else return none
-  if not (marks.size <= max_places and first.fits(marks.size - 1)) { return none }
+  if not (marks.size <= max_places and is_in_range(first, marks.size - 1)) { return none }
   replayed(first, marks.size - 1, marks.sum())
 }
 

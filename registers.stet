@@ -13,6 +13,13 @@ internal fn Registers.fits(self, lines: Int) -> Bool {
   0 <= @start < lines and 0 <= @gap <= lines and 1 <= @countdown <= @pace
 }
 
+// `fits`, for proofs. Many of the package's guards are proved from its types' claims and its
+// `proved require` lines. If those call ordinary code, even through a spec function, a caller's
+// release won't take it to return, and rejects the guards. test/release.sh checks for that.
+pub spec fn is_in_range(first: Registers, lines: Int) -> Bool {
+  0 <= first.start < lines and 0 <= first.gap <= lines and 1 <= first.countdown <= first.pace
+}
+
 // Returns the registers after a leveller has made so many more stores and copies. A countdown of 0
 // means that the last was the store that made a move due, so that its copy is still owed.
 internal fn Registers.after(self, lines: LineCount, writes: i128) -> Registers {
@@ -34,7 +41,7 @@ internal fn Registers.after(self, lines: LineCount, writes: i128) -> Registers {
 
 // What `after` works out, one write at a time.
 pub spec fn replayed(first: Registers, lines: LineCount, writes: Int) -> Registers {
-  require first.fits(lines)
+  require is_in_range(first, lines)
 
   claim 0 <= result.start < lines and 0 <= result.gap <= lines
   claim result.pace == first.pace and 0 <= result.countdown <= first.pace
@@ -52,7 +59,7 @@ pub spec fn replayed(first: Registers, lines: LineCount, writes: Int) -> Registe
 
 // The countdown, the gap and the start turn over like the wheels of an odometer.
 proof fn replay_in_one_go(first: Registers, lines: LineCount, writes: Int) {
-  require first.fits(lines), writes >= 0
+  require is_in_range(first, lines), writes >= 0
 
   spec now = replayed(first, lines, writes)
   spec since_move = writes + (first.pace - first.countdown)
