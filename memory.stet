@@ -2,6 +2,7 @@
 
 must not panic
 
+import cost
 import ./registers { Registers, is_in_range, replayed }
 
 // How many writes a place survives.
@@ -124,6 +125,9 @@ pub fn Memory.age(edit self, place: Int, writes: Count) {
 
   claim never allocates
   claim is_aged_from(self, old self, place, writes)
+
+  // The work doesn't grow with the memory, unless this wears out the first place.
+  claim if (old self).has_worn_place() or not @has_worn_place() { cost.steps() <= 1 }
 
   is_owed = not @has_power() and @recall() is some(now) and now.countdown == 0 and now.gap == place
   @add_wear(place, writes, is_owed)
@@ -301,6 +305,8 @@ pub spec fn recorded(label: Registers?, marks: [Count]) -> Registers? {
   if not (marks.size <= max_places and is_in_range(first, marks.size - 1)) { return none }
   replayed(first, marks.size - 1, marks.sum())
 }
+
+pub spec fn Memory.has_worn_place(self) -> Bool { @wear.has(@endurance) }
 
 // Whether the power went before a move could fill this place.
 pub spec fn Memory.owes_move_to(self, place: Int) -> Bool {
