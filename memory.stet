@@ -22,6 +22,7 @@ pub type Memory<Line: Plain> {
   // The rest belongs to the simulation, and not to the device.
   pub readonly wear: List<Count>,  // How often each place has been written, plus any ageing.
   pub readonly cut_after: Count?,  // The writes left before a planned cut. At 0 the power is off.
+  owed_gap: Size?,  // The place that a move is owed to, so that ageing needn't add up the marks.
   // These two let a write be undone.
   backup: List<Line?>,  // Like `contents` while a write may be refused, and otherwise all none.
   safe_wear: Count,  // A place with less wear than this can be written with no backup to keep.
@@ -29,14 +30,18 @@ pub type Memory<Line: Plain> {
   where contents.size == wear.size,
     marks.size == wear.size,
     backup.size == wear.size,
-    1 <= wear.size <= max_places
+    1 <= wear.size <= max_places,
+    cut_after is none or safe_wear == 0  // As a claim, this would leave a guard in each write.
   claim every writes in @wear { writes <= @endurance }
   claim every place in 0..@wear.size { @marks[place] <= @wear[place] }
   claim if @label is some(first) { is_in_range(first, @wear.size - 1) } else { @marks.sum() == 0 }
 
-  // A move is owed only while the power is off, and only to a place that can take it.
+  // `owed_gap` agrees with the marks. A move is owed only while the power is off, and only to a
+  // place that can take it.
   claim if recorded(@label, @marks) is some(now) and now.countdown == 0 {
-    @cut_after == 0 and @wear[now.gap] < @endurance
+    @owed_gap == now.gap and @cut_after == 0 and @wear[now.gap] < @endurance
+  } else {
+    @owed_gap is none
   }
 
   // There's a backup just when a cut is planned or a place is worn out, and it's up to date.
@@ -82,6 +87,7 @@ pub fn Memory.new(places: Size, blank: Line, endurance: Endurance) -> Memory<Lin
     label: none,
     wear: List.filled(places, 0),
     cut_after: none,
+    owed_gap: none,
     backup: List.filled(places, none),
     safe_wear: endurance - 1,
   }
@@ -112,9 +118,9 @@ pub fn Memory.plan_cut(edit self, after: Count) {
 
   if not @has_power() { return }
   @cut_after = after
+  @safe_wear = 0
   if @backup[0] is none {
     for i, held in @contents { @backup[i] = held }
-    @safe_wear = 0
   }
 }
 
@@ -129,8 +135,7 @@ pub fn Memory.age(edit self, place: Int, writes: Count) {
   // The work doesn't grow with the memory, unless this wears out the first place.
   claim if (old self).has_worn_place() or not @has_worn_place() { cost.steps() <= 1 }
 
-  is_owed = not @has_power() and @recall() is some(now) and now.countdown == 0 and now.gap == place
-  @add_wear(place, writes, is_owed)
+  @add_wear(place, writes, is_owed: @owed_gap == place)
 }
 
 // Ages a place, for a caller that knows whether a move is owed to it.
@@ -163,6 +168,7 @@ internal fn Memory.power_on(edit self, copies: Bool, gap: Int) {
     and gap == now.gap
 
   @cut_after = none
+  @owed_gap = none
   if copies { fill_gap(edit @contents, edit @marks, edit @wear, gap) }
 
   is_worn = @wear.has(@endurance)
@@ -264,7 +270,11 @@ internal inline fn Memory.write_and_copy(
     }
 
     copied = copies and @cut_after != 1
-    if @cut_after is some(left) { @cut_after = left - 1 - Int(copied) }
+    if @cut_after is some(left) {
+      @cut_after = left - 1 - Int(copied)
+      if copies and left == 1 { @owed_gap = gap }
+    }
+
     @wear[at] += 1
     if marked { @marks[at] += 1 }
     if copied { fill_gap(edit @contents, edit @marks, edit @wear, gap) }

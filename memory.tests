@@ -147,6 +147,7 @@ test "the total has room for the most wear that there can be" {
     label: none,
     wear: [most, most],
     cut_after: none,
+    owed_gap: none,
     backup: [0, 0],
     safe_wear: 0,
   }

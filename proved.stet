@@ -90,9 +90,13 @@ pub fn count_accepted<Line: Plain>(edit leveller: Leveller<Line>, updates: [Upda
 
   var accepted = 0
   spec var moves = 0
-  for update in updates {
+  for at, update in updates {
     invariant counted + accepted == moves * leveller.pace + leveller.pace - leveller.countdown
     invariant leveller.memory.wear.sum() == before.memory.wear.sum() + accepted + moves
+    invariant has_cut(before) or not has_cut(leveller)
+    invariant has_worn_place(leveller)
+      or has_cut(before)
+      or accepted == updates[..at].count(earlier => 0 <= earlier.line < before.lines())
 
     spec is_due = leveller.countdown == 1 and leveller.memory.cut_after != 1
     leveller.write(update.line, update.value) catch _ { continue }

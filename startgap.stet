@@ -39,7 +39,10 @@ pub type Leveller<Line: Plain> {
   pub readonly pace: Pace,
   // The writes left to make, up to the one that moves the gap. It's 0 while that move is owed.
   pub readonly countdown: Int,
-} where memory.places() == rotation.lines + 1, 0 <= countdown <= pace
+}
+  where memory.places() == rotation.lines + 1,
+    0 <= countdown <= pace,
+    countdown > 0 or memory.cut_after == 0  // As a claim, this would leave a guard in `write`.
   // The memory alone always says what the registers are.
   claim recorded(@memory.label, @memory.marks)
     == Registers { start: @rotation.start, gap: @rotation.gap, pace: @pace, countdown: @countdown }
