@@ -107,16 +107,8 @@ var memory = bare(value); memory.write(0, value)
 var memory = bare(value); memory.plan_cut(1); _ = memory.has_power()
 var memory = bare(value); memory.age(3, 100); _ = memory.is_worn_out(3)'
 
-kinds='<Bool>(false)
-<i128>(0)
-<F32>(0.0)
-<Die>(1)
-<Bool??>(none)
-<Door>(:shut)
-<(u8, Char)>((0, Char(0)))
-<Empty>(Empty {})
-<Gate>(Gate {})
-<[u8; 4096]>([0; 4096])'
+# Each kind takes a few seconds to prove, so slow/release.sh passes in the long list.
+kinds=${1:-'<u64>(0)'}
 
 # Writes a program that makes all of the first argument's calls with each of the second's kinds.
 program() {
