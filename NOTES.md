@@ -1,13 +1,7 @@
 # Notes
 
 ## Open questions
-- **How far can the gap be aged while a move is owed to it?** The ticket says to the endurance. But the
-  restart would then have to write a worn-out place, against rule 6, or leave the move unmade and refuse
-  every write, against rule 8. So ageing keeps back the one write that the move needs. The gap reads one
-  short of the endurance until the restart, which wears it out, just as if there had been no cut.
-- **May the ageing that wears out the first place be one slow call?** It's taken that it may, as a write
-  may in rule 7, since it copies every line in the same way. Otherwise every write would have to check for
-  that, and a program that ages nothing is to keep its speed.
+None.
 
 ## Rules that must always hold
 1. Every line reads back what was last written to it, even as the gap wraps around or the power is off.
@@ -28,9 +22,12 @@
     owed move, works on a worn-out memory, and takes no longer as more writes are made.
 11. Once the power is off nothing is written, and only a restart or a resume brings it back.
 12. A memory that a leveller has taken is resumed only with the registers of its last successful write.
-13. Ageing a place changes nothing but that place's wear. It never fails, and but for the first wear-out,
-    a large number takes no longer than a small one.
+13. Ageing a place changes nothing but that place's wear. It never fails. It takes no longer for a large
+    number or in a large memory, with the power on or off and with or without an owed move, but the call
+    that wears out the first place may be slow.
 14. An aged place takes just as many more writes as one that came by the same wear through use.
+    A gap that's owed a move ages to one short of the endurance, which leaves that write for the restart.
+15. A program that adds the package and uses it as README.md says can be released, whatever its lines hold.
 
 ## Other rules
 - A write wears its place even if it stores the value that was already there.

@@ -92,10 +92,9 @@ lasts through restarts, and a place that's aged to the endurance is worn out lik
 **While a move is owed, the gap's wear stops one short of the endurance.** That write is the move's. The
 restart makes it, and the gap is then worn out, just as if the power had stayed on.
 
-A call takes a few nanoseconds whatever the number, with two exceptions. The call that wears out the
-first place copies every line, as such a write does, unless a cut is planned (0.3 s for ten million 64-byte
-lines). And with the power off, a `Memory` that a leveller has taken adds up its marks on each call, to
-find an owed move (8 ms for ten million). So to age many places then, use the leveller's `age`.
+A call takes a few nanoseconds, whatever the number or the memory's size, with the power on or off. The
+one exception is the call that wears out the first place. It copies every line, as such a write does,
+unless a cut is planned (0.3 s for ten million 64-byte lines).
 
 ## The demo
 demo/main.stet runs a turnstile until its memory wears out, and draws the wear. It counts 1.1
@@ -159,6 +158,8 @@ leveller: it replaces whichever line is in that place, and a restart doesn't not
 - With no cut planned, it leaves just the memory that so many direct writes of the place's own value
   would. The place then takes exactly the rest of its endurance in direct writes. A leveller's refusals,
   below, go by the wear alone, however it came about.
+- Its work doesn't grow with the memory or the number, by Stet's count of steps, unless it wears out the
+  first place. That holds with the power on or off, and with or without an owed move.
 
 **Refusals**
 - A read or a write of a line that doesn't exist fails with `NoSuchLine`, which names that line. No
@@ -199,13 +200,17 @@ an aged memory a hammered line may wear out its place before it's ever moved.
   there's no valgrind.
 - A restart's time. The same script checks that it takes as few instructions after 50,000 writes as
   after 1,000, and at most 100 times as many with 100 times the lines.
-- Ageing's time. The same script checks that a leveller's `age` takes at most two more instructions for the
-  largest number, with 30 lines or 300,000, than for 1. It leaves out the call that wears out the first place.
+- Ageing's time in a built program. The same script checks that a leveller's `age` takes at most two more
+  instructions for the largest number, with 30 lines or 300,000, than for 1. It leaves out the call that
+  wears out the first place. test/ageing.sh allows a development build half a second to age all of 100,000
+  lines with the power off.
 - The speed. test/full_size.sh allows 1.5 s for 50 million updates of tallies or 64-byte lines, over 30
   to 3,000 lines. Scattered over 30 or 300, wide lines may take three times as long as tallies.
 - That a random mix of busy lines wears nearly evenly. The proved bounds go by its least steady stretches,
   so they're much wider.
 - That cuts leave no trace when direct writes are mixed in with them.
+- That a program which adds the package can be released. test/release.sh releases the first example
+  above, and a program for each call, in a separate project. slow/release.sh adds ten more kinds of line.
 - `evenness()`, and the text of the report and of the five failures.
 
 The tests also compare the package with a plain version that keeps a table, to the end of the memory's
