@@ -124,8 +124,21 @@ slower, and hides that cost, because each update waits for the one before it. A 
 a wide line where it lies. For the undo, the simulation keeps a private backup of the contents. So a
 place takes a little over twice its line's size, and 8 bytes each for its mark and its wear. The backup
 is used only while a cut is planned or a place is worn out, and a restart doesn't learn from it. Planning
-the cut, or the write or ageing that wears out the first place, copies every line into it. Writes then
-take about three times as long.
+the cut, or the write or ageing that wears out the first place, copies every line into it.
+
+**Each write then copies its whole line to the backup, so the cost grows with the line's size,** even if
+only one byte changed. A planned cut and a worn-out place cost about the same. bench/backup.stet times
+50 million such updates, scattered over 300 lines. These are its best times on one machine:
+
+| A line's size | Usually | With a cut planned | With a place worn out |
+|-|-|-|-|
+| 8 bytes | 0.11 s | 0.21 s (2 times as long) | 0.20 s (2 times) |
+| 64 bytes | 0.09 s | 0.44 s (5 times) | 0.42 s (5 times) |
+| 512 bytes | 0.11 s | 1.7 s (15 times) | 1.7 s (15 times) |
+| 4,096 bytes | 0.41 s | 11 s (26 times) | 11 s (27 times) |
+
+That's about 3 ns more for each 64 bytes of a line, on every write. A restart drops a planned cut and its
+cost, but a worn-out place's cost stays.
 
 ## What's proved
 These hold for any number of lines, pace and endurance, and from any state that a leveller can be in,
