@@ -9,8 +9,9 @@ None.
 3. Each full lap of the gap shifts all the data by one place.
 4. Levelling costs one extra write for every `pace` writes, and no more.
 5. Over many laps, a hammered tally, or a steady mix of busy ones, adds nearly the same wear to every
-   place, even in a memory that's already in use. The default pace is quick enough for that to happen
-   within the memory's life, unless no pace is. Even wear comes before few extra writes.
+   place, even in a memory that's already in use. The default pace is README.md's formula, which goes by
+   the lines and the endurance alone. With it and a fresh memory, a hammered line doesn't wear out any
+   place until every place is within `max(endurance / 10, lines) + 1` writes of its end.
 6. A write that fails changes nothing, and no place is written more often than it can survive.
 7. Finding a line takes two counters, constant time and no table, so tens of millions of updates take
    seconds at most. The countdown isn't a third counter, and the first wear-out may be one slow write.

@@ -54,8 +54,17 @@ slowest pace that keeps a stay within a tenth of the endurance, or 1 if none doe
 survive 10,000 writes get a pace of 3, which adds a third more writes, and a hammered tally counts
 to 2.2 million where a pace of 100 would stop it at 10,000. A pace that you give is used as it is.
 
-The rotation is predictable, so it's no defence against a writer who aims at one place on purpose, or
-against busy lines that happen to take turns in step with the stays.
+The default goes by the lines and the endurance alone, so it has limits:
+- **It isn't always the best pace for a memory that lasts only a few stays.** With 300 lines that survive
+  900 writes, a hammered tally ends at 90,600 and "66.9% even". A pace of 2 gives 180,600 and "100.0% even".
+- **For a memory that will be aged, give the default pace for the life that's left.** With 300 lines aged
+  to 10,000 writes from their end, a pace of 100 stops a hammered tally at 10,000. `default_pace(300, 10_000)`
+  is 3, which gives 2,167,600. The report's evenness counts the ageing too, so it won't show a poor
+  choice. With an endurance of 100 million, both of those end at "100.0% even".
+- **Busy lines in step with the stays can end the memory's life sooner than no levelling would.** Take 24
+  lines that survive a million writes, and write each 2,500 times, from the last down to the first, over
+  and over. The memory lasts 1.04 million writes, and would have lasted about 24 million with no levelling.
+  The rotation is predictable, so it's no defence against a writer who aims at one place on purpose either.
 
 ## Power cuts
 The firmware has nothing to save. Besides the contents, the memory keeps just two things:
@@ -78,10 +87,12 @@ move that it made due, that move is *owed*, and the restart makes it. Until then
 the lines still are and `countdown` is 0, while `registers()` already counts the move as made.
 
 ## Ageing
-To rehearse an old turnstile, or one with a weak place, age it instead of making billions of writes:
+To rehearse an old turnstile, or one with a weak place, age it instead of making billions of writes.
+Import `default_pace` along with `Leveller`, and then:
 
 ```stet
-var tallies = Leveller<u64>.new(lines: 300, blank: 0, endurance: 100_000_000)
+pace = default_pace(lines: 300, endurance: 100_000)  // This is the life that will be left.
+var tallies = Leveller<u64>.new(lines: 300, blank: 0, endurance: 100_000_000, pace)
 for place in 0..=300 { tallies.age(place, 99_900_000) }
 ```
 
