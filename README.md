@@ -148,8 +148,8 @@ only one byte changed. A planned cut and a worn-out place cost about the same. b
 | 512 bytes | 0.11 s | 1.7 s (15 times) | 1.7 s (15 times) |
 | 4,096 bytes | 0.41 s | 11 s (26 times) | 11 s (27 times) |
 
-That's about 3 ns more for each 64 bytes of a line, on every write. A restart drops a planned cut and its
-cost, but a worn-out place's cost stays.
+For a wide line, that's 3 or 4 ns more for each 64 bytes, on every write. A restart drops a planned cut and
+its cost, but a worn-out place's cost stays.
 
 ## What's proved
 These hold for any number of lines, pace and endurance, and from any state that a leveller can be in,
