@@ -210,17 +210,23 @@ pub fn rehearse_cuts<Line: Plain>(
         }
 
         uncut.write(update.line, update.value)
+
+        // Now they differ only by a move that may be owed, which has yet to turn the rotation,
         prove uncut.rotation == if cut.countdown == 0 { cut.rotation.moved() } else { cut.rotation }
+
+        // wear the gap,
         prove every place in 0..=before.lines() {
           uncut.memory.wear[place]
             == cut.memory.wear[place] + Int(cut.countdown == 0 and place == cut.rotation.gap)
         }
 
+        // raise its mark,
         prove every place in 0..=before.lines() {
           uncut.memory.marks[place]
             == cut.memory.marks[place] + Int(cut.countdown == 0 and place == cut.rotation.gap)
         }
 
+        // and fill it.
         prove every place in 0..=before.lines() {
           identical(
             uncut.memory.contents[place],
