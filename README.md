@@ -182,8 +182,6 @@ leveller: it replaces whichever line is in that place, and a restart doesn't not
 - With no cut planned, it leaves just the memory that so many direct writes of the place's own value
   would. The place then takes exactly the rest of its endurance in direct writes. A leveller's refusals,
   below, go by the wear alone, however it came about.
-- Its work doesn't grow with the memory or the number, by Stet's count of steps, unless it wears out the
-  first place. That holds with the power on or off, and with or without an owed move.
 
 **Refusals**
 - A read or a write of a line that doesn't exist fails with `NoSuchLine`, which names that line. No
@@ -224,10 +222,11 @@ an aged memory a hammered line may wear out its place before it's ever moved.
   there's no valgrind.
 - A restart's time. The same script checks that it takes as few instructions after 50,000 writes as
   after 1,000, and at most 100 times as many with 100 times the lines.
-- Ageing's time in a built program. The same script checks that a leveller's `age` takes at most two more
-  instructions for the largest number, with 30 lines or 300,000, than for 1. It leaves out the call that
-  wears out the first place. test/ageing.sh allows a development build half a second to age all of 100,000
-  lines with the power off.
+- Ageing's time. The same script checks that a leveller's `age` takes at most two more instructions for the
+  largest number, with 30 lines or 300,000, than for 1. On a development build, it checks that a leveller's
+  and a memory's take at most two more with 3,000 lines than with 30: with the power on, a cut planned, the
+  power off, a move owed or a place worn out. It leaves out the call that wears out the first place.
+  test/ageing.sh allows that build half a second to age all of 100,000 lines with the power off.
 - The speed. test/full_size.sh allows 1.5 s for 50 million updates of tallies or 64-byte lines, over 30
   to 3,000 lines. Scattered over 30 or 300, wide lines may take three times as long as tallies.
 - That a random mix of busy lines wears nearly evenly. The proved bounds go by its least steady stretches,

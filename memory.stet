@@ -2,7 +2,6 @@
 
 must not panic
 
-import cost
 import ./registers { Registers, is_in_range, replayed }
 
 // How many writes a place survives.
@@ -131,9 +130,6 @@ pub fn Memory.age(edit self, place: Int, writes: Count) {
 
   claim never allocates
   claim is_aged_from(self, old self, place, writes)
-
-  // The work doesn't grow with the memory, unless this wears out the first place.
-  claim if (old self).has_worn_place() or not @has_worn_place() { cost.steps() <= 1 }
 
   @add_wear(place, writes, is_owed: @owed_gap == place)
 }
@@ -315,8 +311,6 @@ pub spec fn recorded(label: Registers?, marks: [Count]) -> Registers? {
   if not (marks.size <= max_places and is_in_range(first, marks.size - 1)) { return none }
   replayed(first, marks.size - 1, marks.sum())
 }
-
-pub spec fn Memory.has_worn_place(self) -> Bool { @wear.has(@endurance) }
 
 // Whether the power went before a move could fill this place.
 pub spec fn Memory.owes_move_to(self, place: Int) -> Bool {

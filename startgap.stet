@@ -8,7 +8,6 @@ pub module
 
 must not panic
 
-import cost
 import ./memory { counted_down, is_aged_from, recorded }
 import ./registers
 import ./rotation
@@ -201,7 +200,6 @@ pub fn Leveller.age(edit self, place: Int, writes: Count) {
   claim never allocates
   claim identical(self, Leveller { ..old self, memory: @memory })
   claim is_aged_from(@memory, old @memory, place, writes)
-  claim if (old @memory).has_worn_place() or not @memory.has_worn_place() { cost.steps() <= 1 }
 
   @memory.add_wear(place, writes, is_owed: @countdown == 0 and @rotation.gap == place)
 }

@@ -9,10 +9,11 @@ if ! command -v valgrind >/dev/null; then
 fi
 
 stet build bench/count.stet --quiet -o tmp/count
+program=tmp/count
 
 instructions() {
   timeout 120 valgrind --quiet --tool=callgrind --callgrind-out-file=tmp/count.out \
-    tmp/count "$@" >/dev/null || { echo "count $* failed or took too long" >&2; exit 1; }
+    "$program" "$@" >/dev/null || { echo "$program $* failed or took too long" >&2; exit 1; }
   sed -n 's/^summary: //p' tmp/count.out
 }
 
@@ -65,4 +66,23 @@ early=$(per_restart 30 1000)
 late=$(per_restart 30 50000)
 large=$(per_restart 3000 1000)
 echo "$early instructions a restart early on, $late later, and $large for 100 times the lines"
-[ "$early" -gt 0 ] && [ "$late" -le $((early + 2)) ] && [ "$large" -le $((early * 100)) ]
+[ "$early" -gt 0 ] && [ "$late" -le $((early + 2)) ] && [ "$large" -le $((early * 100)) ] || exit 1
+
+# Ageing does no more work in a large memory than in a small one, whatever state that's in. This is
+# on a development build, since an optimized one can lift slow work out of the loop.
+stet build bench/count_ageing.stet --dev --quiet -o tmp/count_ageing
+program=tmp/count_ageing
+
+per_ageing() {
+  short=$(instructions "$@" 4000) && long=$(instructions "$@" 8000) || exit 1
+  echo $(((long - short) / 4000))
+}
+
+for owner in leveller memory; do
+  for state in on planned off owed worn; do
+    small=$(per_ageing "$owner" "$state" 30)
+    large=$(per_ageing "$owner" "$state" 3000)
+    echo "$owner, $state: $small instructions to age a place of 30 lines, and $large of 3000"
+    [ "$large" -gt 0 ] && [ "$large" -le $((small + 2)) ] || exit 1
+  done
+done
