@@ -109,6 +109,22 @@ test "a leveller labels its memory once, and marks each place that it stores in 
   expect memory.label == Registers { start: 0, gap: 3, pace: 2, countdown: 2 }
 }
 
+test "memories with the same contents and wear differ if their labels, cuts or marks do" {
+  var tallies = Leveller<Int>.new(lines: 3, blank: 0, endurance: 100, pace: 2)
+  var other = Leveller<Int>.new(lines: 3, blank: 0, endurance: 100, pace: 2).memory
+  expect tallies.memory == other
+  expect tallies.memory != Leveller<Int>.new(lines: 3, blank: 0, endurance: 100, pace: 3).memory
+
+  var planned = copy other
+  planned.plan_cut(5)
+  expect planned != other
+
+  tallies.write(0, 7)
+  other.write(0, 7)
+  expect tallies.memory.contents == other.contents and tallies.memory.wear == other.wear
+  expect tallies.memory != other
+}
+
 test "a cut between a store and its move leaves the move owed, and every line readable" {
   var tallies = Leveller<Int>.new(lines: 3, blank: 0, endurance: 100, pace: 2)
   tallies.write(2, 12)

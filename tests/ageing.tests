@@ -1,5 +1,5 @@
 // Ageing a place, as an importer sees it.
-import startgap { Leveller, Memory, NotTaken, PowerOff, Registers, WornOut }
+import startgap { Leveller, Memory, NotTaken, PowerOff, Registers, WornOut, default_pace }
 
 fn fresh(pace: Int) -> Leveller<Int> { Leveller<Int>.new(lines: 3, blank: 0, endurance: 100, pace) }
 
@@ -90,6 +90,45 @@ test "ageing leaves the gap the one write that an owed move needs, and the resta
   expect lines_of(tallies) == [11, 0, 12]
 }
 
+test "ageing spares a write for the move that's owed now, and not for one that's been made" {
+  var tallies = fresh(pace: 1)
+  tallies.plan_cut(1)
+  tallies.write(0, 10)
+  tallies = Leveller<Int>.restart(tallies.memory)
+  tallies.plan_cut(1)
+  tallies.write(1, 11)
+
+  var memory = tallies.memory
+  memory.age(3, 100)
+  memory.age(2, 100)
+  expect memory.wear == [1, 1, 99, 100]
+
+  tallies = Leveller<Int>.restart(memory)
+  expect tallies.memory.wear == [1, 1, 100, 100] and lines_of(tallies) == [10, 11, 0]
+  expect tallies.registers() == Registers { start: 0, gap: 1, pace: 1, countdown: 1 }
+}
+
+test "ageing spares a write for an owed move that wraps around, in a memory that began bare" {
+  var memory = Memory<Int>.new(places: 4, blank: 0, endurance: 100)
+  for place in 0..4 { memory.write(place, 20 + place) }
+  memory.plan_cut(0)
+
+  var tallies = Leveller<Int>.resume(memory, Registers { start: 2, gap: 0, pace: 4, countdown: 1 })
+  expect lines_of(tallies) == [23, 21, 22]
+  tallies.plan_cut(1)
+  tallies.write(0, 9)
+  tallies.age(0, 100)
+
+  settled = Registers { start: 0, gap: 3, pace: 4, countdown: 4 }
+  expect tallies.memory.wear == [99, 1, 1, 2] and tallies.registers() == settled
+
+  tallies = Leveller<Int>.restart(tallies.memory)
+  expect tallies.memory.wear == [100, 1, 1, 2] and tallies.memory.marks == [1, 0, 0, 1]
+  expect tallies.registers() == settled
+  expect tallies.write(0, 8) fails WornOut { place: 0 }
+  expect lines_of(tallies) == [9, 21, 22]
+}
+
 test "ageing with the power off ends as it would with no cut, whether or not a move is owed" {
   var uncut = fresh(pace: each(1, 2)), cut = copy uncut
   for n in 0..each(0..9) {
@@ -114,11 +153,15 @@ test "ageing with the power off ends as it would with no cut, whether or not a m
 
 test "an old turnstile counts on to the end of its life, evenly" {
   set_time_limit(120s)
-  var tallies = Leveller<Int>.new(lines: 300, blank: 0, endurance: 100_000_000)
+  expect default_pace(lines: 300, endurance: 100_000) == 33
+  cases: [(Int?, Int, Str); 2] = [(none, 27_099_100, "99,990,900"), (33, 26_827_300, "99,991,800")]
+  (pace, count, least) = cases[each(0, 1)]
+
+  var tallies = Leveller<Int>.new(lines: 300, blank: 0, endurance: 100_000_000, pace)
   for place in 0..=300 { tallies.age(place, 99_900_000) }
   while tallies.write(0, tallies.read(0) + 1) succeeds {}
 
   expect tallies.write(0, -1) fails WornOut { place: 0 }
-  expect tallies.read(0) == 27_099_100
-  expect "{tallies.memory.wear_report()}" == "99,990,900 to 100,000,000 writes a place, 100.0% even"
+  expect tallies.read(0) == count
+  expect "{tallies.memory.wear_report()}" == "{least} to 100,000,000 writes a place, 100.0% even"
 }

@@ -105,6 +105,17 @@ test "the move that a restart makes may be what wears out the first place" {
   expect lines_of(tallies) == [5] and tallies.memory.wear == [1, 2]
 }
 
+test "one write may wear out both places at once, and a restart keeps the line and the refusal" {
+  var tallies = Leveller<Int>.new(lines: 1, blank: 0, endurance: 1, pace: 1)
+  tallies.write(0, 5)
+  expect tallies.write(0, 6) fails WornOut { place: 0 }
+  expect tallies.read(0) == 5 and tallies.memory.wear == [1, 1]
+
+  tallies = restarted(tallies)
+  expect tallies.write(0, 6) fails WornOut { place: 0 }
+  expect tallies.read(0) == 5
+}
+
 test "a restart drops a cut that hasn't come yet" {
   var tallies = fresh(lines: 3, pace: 2)
   tallies.plan_cut(1)
@@ -119,6 +130,18 @@ test "the wear from direct writes doesn't mislead a restart" {
   for _ in 0..each(1..=5) { memory.write(tallies.rotation.gap, -1) }
   again = Leveller<Int>.restart(memory)
   expect again.registers() == tallies.registers() and lines_of(again) == [10, 11, 12]
+}
+
+test "a direct write replaces the line in its place, and a restart doesn't notice" {
+  var tallies = fresh(lines: 3, pace: 1)
+  for line in 0..3 { tallies.write(line, 10 + line) }
+
+  var memory = tallies.memory
+  memory.write(2, 99)
+  tallies = Leveller<Int>.restart(memory)
+  expect lines_of(tallies) == [10, 99, 12]
+  expect tallies.memory.wear == [1, 2, 2, 2] and tallies.memory.marks == [1, 2, 1, 2]
+  expect tallies.registers() == Registers { start: 0, gap: 0, pace: 1, countdown: 1 }
 }
 
 test "a memory that no leveller has taken can't be restarted" {
@@ -140,6 +163,21 @@ test "resuming makes an owed move, given the registers from after the write and 
   resumed = Leveller<Int>.resume(tallies.memory, saved)
   expect resumed == restarted(tallies) and resumed.memory.wear == [0, 0, 1, 1]
   expect Leveller<Int>.resume(resumed.memory, saved) == resumed
+}
+
+test "a resume or a restart that's refused leaves the power off" {
+  var tallies = fresh(lines: 3, pace: 1)
+  stale = tallies.registers()
+  tallies.plan_cut(1)
+  tallies.write(2, 12)
+  expect Leveller<Int>.resume(tallies.memory, stale) fails BadRegisters {}
+  expect not tallies.memory.has_power() and tallies.memory.wear == [0, 0, 1, 0]
+  expect tallies.write(0, 1) fails PowerOff {}
+
+  var bare = Memory<Int>.new(places: 4, blank: 0, endurance: 100)
+  bare.plan_cut(0)
+  expect Leveller<Int>.restart(bare) fails NotTaken {}
+  expect not bare.has_power()
 }
 
 test "a leveller that began on a bare memory survives a cut" {
