@@ -2,6 +2,7 @@
 
 must not panic
 
+import ./backup { Backup, in_use }
 import ./registers { Registers, is_in_range, replayed }
 
 // How many writes a place survives.
@@ -22,15 +23,14 @@ pub type Memory<Line: Plain> {
   pub readonly wear: List<Count>,  // How often each place has been written, plus any ageing.
   pub readonly cut_after: Count?,  // The writes left before a planned cut. At 0 the power is off.
   owed_gap: Size?,  // The place that a move is owed to, so that ageing needn't add up the marks.
-  // These two let a write be undone.
-  backup: List<Line?>,  // Like `contents` while a write may be refused, and otherwise all none.
-  safe_wear: Count,  // A place with less wear than this can be written with no backup to keep.
+  backup: Backup<Line>,
 }
   where contents.size == wear.size,
     marks.size == wear.size,
-    backup.size == wear.size,
+    backup.lines.size == wear.size,
     1 <= wear.size <= max_places,
-    cut_after is none or safe_wear == 0  // As a claim, this would leave a guard in each write.
+    // As a claim, this would leave a guard in each write.
+    cut_after is none or backup.safe_wear == in_use
   claim every writes in @wear { writes <= @endurance }
   claim every place in 0..@wear.size { @marks[place] <= @wear[place] }
   claim if @label is some(first) { is_in_range(first, @wear.size - 1) } else { @marks.sum() == 0 }
@@ -43,15 +43,14 @@ pub type Memory<Line: Plain> {
     @owed_gap is none
   }
 
-  // There's a backup just when a cut is planned or a place is worn out, and it's up to date.
-  claim if @backup[0] is none {
-    @safe_wear == @endurance - 1
-      and @cut_after is none
-      and every place in 0..@wear.size { @wear[place] < @endurance and @backup[place] is none }
+  // The backup is in use just when a cut is planned or a place is worn out, and is then up to date.
+  claim if @backup.safe_wear == in_use {
+    (@cut_after is not none or @wear.has(@endurance))
+      and every place in 0..@wear.size { identical(@backup.lines[place], some(@contents[place])) }
   } else {
-    @safe_wear == 0
-      and (@cut_after is not none or @wear.has(@endurance))
-      and every place in 0..@wear.size { identical(@backup[place], some(@contents[place])) }
+    @backup.safe_wear == @endurance - 1 and @cut_after is none and every place in 0..@wear.size {
+      @wear[place] < @endurance and @backup.lines[place] is none
+    }
   }
 
 // The private fields follow from the public ones, so any package may compare two memories.
@@ -87,8 +86,7 @@ pub fn Memory.new(places: Size, blank: Line, endurance: Endurance) -> Memory<Lin
     wear: List.filled(places, 0),
     cut_after: none,
     owed_gap: none,
-    backup: List.filled(places, none),
-    safe_wear: endurance - 1,
+    backup: Backup<Line>.new(places, endurance),
   }
 }
 
@@ -117,10 +115,7 @@ pub fn Memory.plan_cut(edit self, after: Count) {
 
   if not @has_power() { return }
   @cut_after = after
-  @safe_wear = 0
-  if @backup[0] is none {
-    for i, held in @contents { @backup[i] = held }
-  }
+  @backup.start(@contents)
 }
 
 // Adds `writes` to a place's wear, stopping at the endurance. It isn't a write, so it needs no
@@ -140,10 +135,7 @@ internal fn Memory.add_wear(edit self, place: Int, writes: Count, is_owed: Bool)
   proved require is_owed == @owes_move_to(place)
 
   @wear[place] += min(writes, @endurance - Int(is_owed) - @wear[place])
-  if @backup[0] is none and @wear[place] == @endurance {
-    for i, held in @contents { @backup[i] = held }
-    @safe_wear = 0
-  }
+  if @wear[place] == @endurance { @backup.start(@contents) }
 }
 
 // Works out the registers from the label and every mark, if a leveller has taken this memory.
@@ -165,14 +157,12 @@ internal fn Memory.power_on(edit self, copies: Bool, gap: Int) {
 
   @cut_after = none
   @owed_gap = none
-  if copies { fill_gap(edit @contents, edit @marks, edit @wear, gap) }
-
-  is_worn = @wear.has(@endurance)
-  for i, held in @contents {
-    @backup[i] = if is_worn { some(held) } else { none }
+  if copies {
+    fill_gap(edit @contents, edit @marks, edit @wear, gap)
+    @backup.record(@contents, gap)
   }
 
-  @safe_wear = if is_worn { 0 } else { @endurance - 1 }
+  if not @wear.has(@endurance) { @backup.stop(@endurance) }
 }
 
 // A leveller does this once, when it first takes the memory. It costs no wear.
@@ -249,8 +239,8 @@ internal inline fn Memory.write_and_copy(
   // This is just `place`, a cycle later. A wide line's address takes that long to work out, and a
   // load of the wear that gets ahead of the store above doubles the time on some processors.
   at = place & (max_places - 1)
-  if copies or @wear[at] >= @safe_wear {
-    if @wear[at] < @safe_wear and @wear[gap] < @safe_wear {
+  if copies or @wear[at] >= @backup.safe_wear {
+    if @wear[at] < @backup.safe_wear and @wear[gap] < @backup.safe_wear {
       @wear[at] += 1
       if marked { @marks[at] += 1 }
       fill_gap(edit @contents, edit @marks, edit @wear, gap)
@@ -260,7 +250,7 @@ internal inline fn Memory.write_and_copy(
     // A cut is planned, or some place is worn out or is about to be.
     other = if copies { gap } else { at }
     if @cut_after == 0 or @wear[other] >= @endurance or @wear[at] >= @endurance {
-      if @backup[at] is some(before) { @contents[at] = before }
+      @backup.undo(edit @contents, at)
       if @cut_after == 0 { fail PowerOff {} }
       fail WornOut { place: if @wear[other] >= @endurance { other } else { at } }
     }
@@ -274,14 +264,8 @@ internal inline fn Memory.write_and_copy(
     @wear[at] += 1
     if marked { @marks[at] += 1 }
     if copied { fill_gap(edit @contents, edit @marks, edit @wear, gap) }
-    if @backup[at] is none {
-      for i, held in @contents { @backup[i] = held }
-      @safe_wear = 0
-    } else {
-      @backup[at] = @contents[at]
-      if copied { @backup[gap] = @contents[gap] }
-    }
-
+    @backup.record(@contents, at)
+    if copied { @backup.record(@contents, gap) }
     return copied
   }
 

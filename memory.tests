@@ -133,24 +133,15 @@ test "a fresh memory is evenly worn" {
 
 test "the report sums up uneven wear" {
   var memory = Memory<Int>.new(places: 4, blank: 0, endurance: 9000)
-  memory.wear = [2000, 1000, 8000, 1000]
+  for place, writes in [2000, 1000, 8000, 1000] { memory.age(place, writes) }
   expect memory.wear_report() == WearReport { places: 4, least: 1000, most: 8000, total: 12_000 }
   expect "{memory.wear_report()}" == "1,000 to 8,000 writes a place, 37.5% even"
 }
 
 test "the total has room for the most wear that there can be" {
   most = Int.max_value()
-  spent = Memory<Int> {
-    endurance: most,
-    contents: [0, 0],
-    marks: [0, 0],
-    label: none,
-    wear: [most, most],
-    cut_after: none,
-    owed_gap: none,
-    backup: [0, 0],
-    safe_wear: 0,
-  }
+  var spent = Memory<Int>.new(places: 2, blank: 0, endurance: most)
+  for place in 0..2 { spent.age(place, most) }
 
   report = spent.wear_report()
   expect report.total == 2 * i128(most) and report.evenness() == 1.0
