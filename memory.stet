@@ -4,6 +4,7 @@ must not panic
 
 import ./backup { Backup, in_use }
 import ./registers { Registers, is_in_range, replayed }
+import ./rotation { Rotation }
 
 // How many writes a place survives.
 pub type Endurance = Int where it >= 1
@@ -194,84 +195,109 @@ pub fn Memory.write(edit self, place: Int, value: Line) fails PowerOff | WornOut
     }
   }
 
-  _ = @write_and_copy(place, value, marked: false, copies: false, gap: place)
+  @store(place, value, due_gap: none)
 }
 
-// Writes a place and then, if `copies`, copies into `gap` from the place before it in the ring. If
-// either write would be refused, neither is made. It returns whether it copied, since the power may
-// go between the two. A leveller's writes are `marked`.
+// A leveller's write, which marks the place and then, if a move `is_due`, fills the gap. If either
+// place would refuse, neither is written. It returns whether it filled the gap, since the power may
+// go between the two.
 //
-// It stores the value first, and undoes that if it has to. With no test between a caller's read and
-// this store, the compiler edits a wide line where it lies, instead of copying it out and back,
-// which takes five times as long. Time any edit here with bench/main.stet.
-internal inline fn Memory.write_and_copy(
+// `is_due` is passed beside the rotation because an optional rotation would have to be built for
+// every write, which is slower.
+internal inline fn Memory.write_line(
   edit self,
   place: Int,
   value: Line,
-  marked: Bool,
-  copies: Bool,
-  gap: Int,
+  rotation: Rotation,
+  is_due: Bool,
 ) -> Bool fails PowerOff | WornOut {
-  require 0 <= place < @places(), 0 <= gap < @places(), not copies or gap != place
-  proved require if marked {
-    recorded(@label, @marks) is some(now) and copies == (now.countdown == 1) and gap == now.gap
-  } else {
-    not copies
-  }
+  require rotation.lines == @wear.size - 1, 0 <= place <= rotation.lines, place != rotation.gap
+  proved require recorded(@label, @marks) is some(now)
+    and is_due == (now.countdown == 1)
+    and rotation.gap == now.gap
 
   claim fails
     == (old @cut_after == 0
       or old @wear[place] == @endurance
-      or (copies and old @wear[gap] == @endurance))
+      or (is_due and old @wear[rotation.gap] == @endurance))
   claim if succeeds {
-    result == (copies and old @cut_after != 1)
-      and @marks.sum() == old @marks.sum() + Int(marked) + Int(result)
+    result == (is_due and old @cut_after != 1)
+      and @marks.sum() == old @marks.sum() + 1 + Int(result)
   }
 
   // A store and a copy are two steps of the replay.
-  prove if marked and copies and @label is some(first) {
+  prove if is_due and @label is some(first) {
     replayed(first, @wear.size - 1, @marks.sum() + 1).countdown == 0
       and replayed(first, @wear.size - 1, @marks.sum() + 2).countdown == first.pace
   }
 
+  gap = rotation.gap
+  @store(place, value, due_gap: if is_due { gap } else { none })
+  @marks[a_cycle_later(place)] += 1
+  if not is_due { return false }
+
+  // Like a store, the usual move returns early, with no cut to count and no backup to keep.
+  if @wear[gap] < @backup.safe_wear {
+    fill_gap(edit @contents, edit @marks, edit @wear, gap)
+    return true
+  }
+
+  if @cut_after is some(left) {
+    if left == 0 {
+      @owed_gap = gap
+      return false
+    }
+
+    @cut_after = left - 1
+  }
+
+  fill_gap(edit @contents, edit @marks, edit @wear, gap)
+  @backup.record(@contents, gap)
+  true
+}
+
+// Writes a place and wears it, but doesn't mark it. If the write makes a move due, it's refused
+// when that gap is worn out too. Time any edit here with bench/main.stet.
+inline fn Memory.store(edit self, place: Int, value: Line, due_gap: Size?)
+    fails PowerOff | WornOut {
+  require 0 <= place < @wear.size, if due_gap is some(gap) { gap < @wear.size }
+
+  // The value is stored first, and that's undone if it has to be. With no test between a caller's
+  // read and this store, the compiler edits a wide line where it lies, instead of copying it out
+  // and back, which takes five times as long.
   @contents[place] = value
+  at = a_cycle_later(place)
 
-  // This is just `place`, a cycle later. A wide line's address takes that long to work out, and a
-  // load of the wear that gets ahead of the store above doubles the time on some processors.
-  at = place & (max_places - 1)
-  if copies or @wear[at] >= @backup.safe_wear {
-    if @wear[at] < @backup.safe_wear and @wear[gap] < @backup.safe_wear {
-      @wear[at] += 1
-      if marked { @marks[at] += 1 }
-      fill_gap(edit @contents, edit @marks, edit @wear, gap)
-      return true
-    }
-
-    // A cut is planned, or some place is worn out or is about to be.
-    other = if copies { gap } else { at }
-    if @cut_after == 0 or @wear[other] >= @endurance or @wear[at] >= @endurance {
-      @backup.undo(edit @contents, at)
-      if @cut_after == 0 { fail PowerOff {} }
-      fail WornOut { place: if @wear[other] >= @endurance { other } else { at } }
-    }
-
-    copied = copies and @cut_after != 1
-    if @cut_after is some(left) {
-      @cut_after = left - 1 - Int(copied)
-      if copies and left == 1 { @owed_gap = gap }
-    }
-
+  // The usual write returns here. If it shared its end with the others, it would take about a sixth
+  // more instructions.
+  if @wear[at] < @backup.safe_wear {
     @wear[at] += 1
-    if marked { @marks[at] += 1 }
-    if copied { fill_gap(edit @contents, edit @marks, edit @wear, gap) }
-    @backup.record(@contents, at)
-    if copied { @backup.record(@contents, gap) }
-    return copied
+    return
+  }
+
+  // A cut is planned, or some place is worn out or is about to be.
+  if @cut_after == 0 {
+    @backup.undo(edit @contents, at)
+    fail PowerOff {}
+  }
+
+  weakest = if due_gap is some(gap) and @wear[gap] >= @endurance { gap } else { at }
+  if @wear[weakest] >= @endurance {
+    @backup.undo(edit @contents, at)
+    fail WornOut { place: weakest }
   }
 
   @wear[at] += 1
-  if marked { @marks[at] += 1 }
-  false
+  if @cut_after is some(left) { @cut_after = left - 1 }
+  @backup.record(@contents, at)
+}
+
+// Returns `place` unchanged. A wide line's address takes a cycle to work out, and a load of the
+// wear or the mark that gets ahead of the line's store doubles the time on some processors.
+inline fn a_cycle_later(place: Int) -> Int {
+  require 0 <= place < max_places
+
+  place & (max_places - 1)
 }
 
 inline fn fill_gap<Line: Plain>(
@@ -281,8 +307,7 @@ inline fn fill_gap<Line: Plain>(
   gap: Int,
 ) {
   require contents.size == wear.size, marks.size == wear.size, 0 <= gap < wear.size
-  require wear[gap] < Int.max_value()
-  proved require marks[gap] <= wear[gap]
+  proved require marks[gap] <= wear[gap] < Int.max_value()
 
   contents[gap] = contents[if gap > 0 { gap - 1 } else { wear.size - 1 }]
   marks[gap] += 1

@@ -39,7 +39,8 @@ pub type Leveller<Line: Plain> {
   // The writes left to make, up to the one that moves the gap. It's 0 while that move is owed.
   pub readonly countdown: Int,
 }
-  where memory.places() == rotation.lines + 1,
+  // A development build tests these after every write, so they call no function.
+  where memory.wear.size == rotation.lines + 1,
     0 <= countdown <= pace,
     countdown > 0 or memory.cut_after == 0  // As a claim, this would leave a guard in `write`.
   // The memory alone always says what the registers are.
@@ -171,7 +172,7 @@ pub inline fn Leveller.write(edit self, line: Int, value: Line)
   if not 0 <= line < @lines() { fail NoSuchLine { line } }
   place = @rotation.place_of(line)
   left = @countdown - 1
-  if @memory.write_and_copy(place, value, marked: true, copies: left == 0, gap: @rotation.gap) {
+  if @memory.write_line(place, value, @rotation, is_due: left == 0) {
     @rotation = @rotation.moved()
     @countdown = @pace
   } else {
