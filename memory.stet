@@ -127,15 +127,9 @@ pub fn Memory.age(edit self, place: Int, writes: Count) {
   claim never allocates
   claim is_aged_from(self, old self, place, writes)
 
-  @add_wear(place, writes, is_owed: @owed_gap == place)
-}
-
-// Ages a place, for a caller that knows whether a move is owed to it.
-internal fn Memory.add_wear(edit self, place: Int, writes: Count, is_owed: Bool) {
-  require 0 <= place < @places()
-  proved require is_owed == @owes_move_to(place)
-
-  @wear[place] += min(writes, @endurance - Int(is_owed) - @wear[place])
+  var room = @endurance - @wear[place]
+  if @owed_gap is some(gap) and gap == place { room -= 1 }
+  @wear[place] += min(writes, room)
   if @wear[place] == @endurance { @backup.start(@contents) }
 }
 
@@ -149,18 +143,16 @@ internal inline fn Memory.recall(self) -> Registers? {
   first.after(@places() - 1, writes)
 }
 
-// Brings the power back with no cut planned, and then, if `copies`, fills `gap` as a move does.
-internal fn Memory.power_on(edit self, copies: Bool, gap: Int) {
-  require 0 <= gap < @places()
-  proved require recorded(@label, @marks) is some(now)
-    and copies == (now.countdown == 0)
-    and gap == now.gap
+// Brings the power back with no cut planned, and makes any move that the `recalled` registers owe.
+// It doesn't go by `owed_gap`, which a real device wouldn't have.
+internal fn Memory.power_on(edit self, recalled: Registers) {
+  proved require recorded(@label, @marks) == recalled
 
   @cut_after = none
   @owed_gap = none
-  if copies {
-    fill_gap(edit @contents, edit @marks, edit @wear, gap)
-    @backup.record(@contents, gap)
+  if recalled.countdown == 0 {
+    fill_gap(edit @contents, edit @marks, edit @wear, recalled.rotation(@wear.size - 1))
+    @backup.record(@contents, recalled.gap)
   }
 
   if not @wear.has(@endurance) { @backup.stop(@endurance) }
@@ -238,7 +230,7 @@ internal inline fn Memory.write_line(
 
   // Like a store, the usual move returns early, with no cut to count and no backup to keep.
   if @wear[gap] < @backup.safe_wear {
-    fill_gap(edit @contents, edit @marks, edit @wear, gap)
+    fill_gap(edit @contents, edit @marks, edit @wear, rotation)
     return true
   }
 
@@ -251,7 +243,7 @@ internal inline fn Memory.write_line(
     @cut_after = left - 1
   }
 
-  fill_gap(edit @contents, edit @marks, edit @wear, gap)
+  fill_gap(edit @contents, edit @marks, edit @wear, rotation)
   @backup.record(@contents, gap)
   true
 }
@@ -300,18 +292,19 @@ inline fn a_cycle_later(place: Int) -> Int {
   place & (max_places - 1)
 }
 
+// Makes a move's copy. The place that it copies is the one that will be the gap next.
 inline fn fill_gap<Line: Plain>(
   edit contents: [Line],
   edit marks: [Count],
   edit wear: [Count],
-  gap: Int,
+  rotation: Rotation,
 ) {
-  require contents.size == wear.size, marks.size == wear.size, 0 <= gap < wear.size
-  proved require marks[gap] <= wear[gap] < Int.max_value()
+  require contents.size == wear.size, marks.size == wear.size, rotation.lines == wear.size - 1
+  proved require marks[rotation.gap] <= wear[rotation.gap] < Int.max_value()
 
-  contents[gap] = contents[if gap > 0 { gap - 1 } else { wear.size - 1 }]
-  marks[gap] += 1
-  wear[gap] += 1
+  wear[rotation.gap] += 1
+  marks[rotation.gap] += 1
+  contents[rotation.gap] = contents[rotation.moved().gap]
 }
 
 // The registers that a label and the marks record. Neither the wear nor the power comes into it.

@@ -3,10 +3,28 @@
 
 must not panic
 
-import ./rotation { LineCount }
+import ./rotation { LineCount, Rotation }
 
 // All that a leveller knows apart from its lines, which can't be found without them.
 pub data Registers { start: Int, gap: Int, pace: Int, countdown: Int }
+
+internal inline fn Registers.of(rotation: Rotation, pace: Int, countdown: Int) -> Registers {
+  Registers { start: rotation.start, gap: rotation.gap, pace, countdown }
+}
+
+internal inline fn Registers.rotation(self, lines: LineCount) -> Rotation {
+  require 0 <= @start < lines, 0 <= @gap <= lines
+
+  Rotation { lines, start: @start, gap: @gap }
+}
+
+// Counts an owed move as made. A countdown of 0 means that one is owed.
+internal inline fn Registers.settled(self, lines: LineCount) -> Registers {
+  require 0 <= @start < lines, 0 <= @gap <= lines
+
+  if @countdown != 0 { return self }
+  Registers.of(@rotation(lines).moved(), @pace, countdown: @pace)
+}
 
 // Whether a leveller of so many lines can have these registers.
 internal fn Registers.fits(self, lines: Int) -> Bool {

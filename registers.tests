@@ -1,5 +1,3 @@
-import ./rotation { Rotation }
-
 test "the arithmetic agrees with making each store and copy, from any registers" {
   lines = each(1..=3)
   pace = each(1..=3)
@@ -20,6 +18,16 @@ test "the slowest pace owes a move, and then makes it" {
   first = Registers { start: 0, gap: 3, pace, countdown: 1 }
   expect first.after(3, 1) == Registers { ..first, countdown: 0 }
   expect first.after(3, 2) == Registers { ..first, gap: 2, countdown: pace }
+}
+
+test "settling counts an owed move as made, even one that wraps around, and changes nothing else" {
+  owed = Registers { start: 2, gap: 1, pace: 4, countdown: 0 }
+  expect owed.settled(3) == Registers { start: 2, gap: 0, pace: 4, countdown: 4 }
+  expect Registers { ..owed, gap: 0 }.settled(3)
+    == Registers { start: 0, gap: 3, pace: 4, countdown: 4 }
+
+  counting = Registers { ..owed, countdown: each(1, 4) }
+  expect counting.settled(3) == counting
 }
 
 test "the largest memory comes full circle, after more writes than an Int can count" {

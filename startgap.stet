@@ -69,8 +69,9 @@ pub fn Leveller.new(
 
   chosen = pace else default_pace(lines, endurance)
   var memory = Memory<Line>.new(lines + 1, blank, endurance)
-  memory.set_label(Registers { start: 0, gap: lines, pace: chosen, countdown: chosen })
-  Leveller { memory, rotation: Rotation.new(lines), pace: chosen, countdown: chosen }
+  rotation = Rotation.new(lines)
+  memory.set_label(Registers.of(rotation, pace: chosen, countdown: chosen))
+  Leveller { memory, rotation, pace: chosen, countdown: chosen }
 }
 
 pub fn Leveller.lines(self) -> LineCount {
@@ -202,7 +203,7 @@ pub fn Leveller.age(edit self, place: Int, writes: Count) {
   claim identical(self, Leveller { ..old self, memory: @memory })
   claim is_aged_from(@memory, old @memory, place, writes)
 
-  @memory.add_wear(place, writes, is_owed: @countdown == 0 and @rotation.gap == place)
+  @memory.age(place, writes)
 }
 
 pub data NotTaken {}
@@ -221,14 +222,12 @@ pub fn Leveller.restart(take memory: Memory<Line>) -> Leveller<Line> fails NotTa
     result.memory.cut_after is none and is_restart_of(result, before)
   }
 
-  Registers { start, gap, pace, countdown } = memory.recall() else fail NotTaken {}
-  rotation = Rotation { lines: memory.places() - 1, start, gap }
-  memory.power_on(copies: countdown == 0, gap: gap)
-  if countdown == 0 {
-    return Leveller { memory, rotation: rotation.moved(), pace, countdown: pace }
-  }
+  recalled = memory.recall() else fail NotTaken {}
+  memory.power_on(recalled)
 
-  Leveller { memory, rotation, pace, countdown }
+  lines = memory.places() - 1
+  now = recalled.settled(lines)
+  Leveller { memory, rotation: now.rotation(lines), pace: now.pace, countdown: now.countdown }
 }
 
 // The registers are out of range for the memory, or aren't those of its last successful write.
@@ -246,13 +245,7 @@ pub fn Leveller.registers(self) -> Registers {
   claim result.pace == @pace
     and result.countdown == if @countdown == 0 { @pace } else { @countdown }
 
-  (rotation, countdown) = if @countdown == 0 {
-    (@rotation.moved(), @pace)
-  } else {
-    (@rotation, @countdown)
-  }
-
-  Registers { start: rotation.start, gap: rotation.gap, pace: @pace, countdown }
+  Registers.of(@rotation, @pace, @countdown).settled(@rotation.lines)
 }
 
 // Restarts a memory that a leveller has taken, if the registers were saved after the last
