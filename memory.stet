@@ -130,7 +130,9 @@ pub fn Memory.age(edit self, place: Int, writes: Count) {
   var room = @endurance - @wear[place]
   if @owed_gap is some(gap) and gap == place { room -= 1 }
   @wear[place] += min(writes, room)
-  if @wear[place] == @endurance { @backup.start(@contents) }
+
+  // Asking about the backup first keeps a worn-out place as quick to age as any other.
+  if not @backup.is_in_use() and @wear[place] == @endurance { @backup.start(@contents) }
 }
 
 // Works out the registers from the label and every mark, if a leveller has taken this memory.
