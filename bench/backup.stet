@@ -1,30 +1,17 @@
 // Times updates that each change one byte of a line, for lines of several sizes. It shows what the
 // memory's backup costs while a cut is planned or a place is worn out.
 import random
-import startgap { Leveller }
+import ./states { State, leveller_in }
 
 const lines = 300
 const updates = 50_000_000
 const endurance = 100_000_000
 const tries = 3
 
-type State = usual | planned | worn
-
-fn leveller_in<size>(state: State) -> Leveller<[u8; size]> {
-  // A worn-out place refuses every write once the gap is due to fill it, so there it never is.
-  pace = if state == :worn { updates + 1 } else { 100 }
-  var blocks = Leveller<[u8; size]>.new(lines, [0; size], endurance, pace)
-  match state {
-    :usual => {}
-    :planned => blocks.plan_cut(2 * updates)
-    :worn => blocks.age(lines, endurance)
-  }
-
-  blocks
-}
-
 fn time<size>(state: State, order: [u16]) -> Duration {
-  var blocks = leveller_in<size>(state)
+  // A worn-out gap refuses every write once a move is due, so there it never is.
+  pace = if state == :worn_gap { updates + 1 } else { 100 }
+  var blocks = leveller_in<[u8; size]>(state, lines, [0; size], endurance, pace)
   start = Clock.monotonic()
   for _ in 0..updates / order.size {
     for line in order {
@@ -42,7 +29,7 @@ fn time<size>(state: State, order: [u16]) -> Duration {
 }
 
 fn report<size>(order: [u16]) {
-  for state in State.all {
+  for state in [State.usual, :planned, :worn_gap] {
     var best = time<size>(state, order)
     for _ in 1..tries { best = min(best, time<size>(state, order)) }
     Log.line("{size} bytes, {state}: {best.ms()} ms")

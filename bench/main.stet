@@ -1,7 +1,8 @@
 // Times a turnstile's updates, each of which reads a line, adds one to a tally in it and writes it
 // back. Give it the names of the runs to make. With none it makes busy, hammered and wide.
 import random
-import startgap { Leveller, LineCount, Memory, Pace, Registers, WearReport }
+import startgap { Leveller, LineCount, Pace, WearReport }
+import ./states { leveller_in }
 
 const repeats = 20
 const endurance = 1_000_000
@@ -82,11 +83,7 @@ fn unread(load: Load, order: [u16]) -> Outcome {
 
 // Carries on with a memory that has a worn-out place, so that some writes are refused.
 fn worn(load: Load, order: [u16]) -> Outcome {
-  var memory = Memory<u64>.new(load.lines + 1, 0, endurance)
-  for _ in 0..endurance { memory.write(0, 0) }
-
-  saved = Registers { start: 0, gap: load.lines, pace: load.updates, countdown: load.updates }
-  var tallies = Leveller<u64>.resume(memory, saved)
+  var tallies = leveller_in<u64>(:worn, load.lines, 0, endurance, pace: load.updates)
   for _ in 0..load.updates / order.size {
     for line in order {
       tallies.write(line, tallies.read(line) + 1) catch _ { continue }
@@ -98,8 +95,7 @@ fn worn(load: Load, order: [u16]) -> Outcome {
 
 // Has a cut planned that never comes.
 fn planned(load: Load, order: [u16]) -> Outcome {
-  var tallies = Leveller<u64>.new(load.lines, 0, endurance, load.pace)
-  tallies.plan_cut(2 * load.updates + 1)
+  var tallies = leveller_in<u64>(:planned, load.lines, 0, endurance, load.pace)
   for _ in 0..load.updates / order.size {
     for line in order { tallies.write(line, tallies.read(line) + 1) }
   }
