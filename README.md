@@ -226,7 +226,7 @@ an aged memory a hammered line may wear out its place before it's ever moved.
   largest number, with 30 lines or 300,000, than for 1. On a development build, it checks that a leveller's
   and a memory's take at most two more with 3,000 lines than with 30: with the power on, a cut planned, the
   power off, a move owed or a place worn out. It leaves out the call that wears out the first place.
-  test/ageing.sh allows that build half a second to age all of 100,000 lines with the power off.
+  test/ageing_time.sh allows that build half a second to age all of 100,000 lines with the power off.
 - The speed. test/full_size.sh allows 1.5 s for 50 million updates of tallies or 64-byte lines, over 30
   to 3,000 lines. Scattered over 30 or 300, wide lines may take three times as long as tallies.
 - That a random mix of busy lines wears nearly evenly. The proved bounds go by its least steady stretches,

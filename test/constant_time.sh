@@ -1,6 +1,6 @@
 #!/bin/sh
-# Checks that an update does no more work in a large memory than in a small one. It counts
-# instructions, which unlike times don't depend on the caches or on how busy the machine is.
+# Checks that a call does no more work in a large memory than it should. It counts instructions,
+# which unlike times don't depend on the caches or on how busy the machine is.
 set -e
 
 if ! command -v valgrind >/dev/null; then
@@ -8,81 +8,71 @@ if ! command -v valgrind >/dev/null; then
   exit 0
 fi
 
-stet build bench/count.stet --quiet -o tmp/count
-program=tmp/count
+optimized=tmp/count_optimized development=tmp/count_development
+stet build test/programs/repeat_call.stet --quiet -o $optimized
+stet build test/programs/repeat_call.stet --dev --quiet -o $development
 
 instructions() {
-  timeout 120 valgrind --quiet --tool=callgrind --callgrind-out-file=tmp/count.out \
-    "$program" "$@" >/dev/null || { echo "$program $* failed or took too long" >&2; exit 1; }
+  timeout 120 valgrind --quiet --tool=callgrind --callgrind-out-file=tmp/count.out "$@" >/dev/null ||
+    { echo "$* failed or took too long" >&2; exit 1; }
   sed -n 's/^summary: //p' tmp/count.out
 }
 
-# The difference between two runs leaves out the cost of making the memory.
-per_update() {
-  short=$(instructions "$@" 100000) && long=$(instructions "$@" 200000) || exit 1
-  echo $(((long - short) / 100000))
+# `per_call TIMES COMMAND...` prints a call's instructions, over as many again after the first
+# TIMES. That leaves out making the memory, and the one call that wears out the first place.
+per_call() {
+  times=$1
+  shift
+  short=$(instructions "$@" "$times") && long=$(instructions "$@" $((2 * times))) || exit 1
+  echo $(((long - short) / times))
 }
 
-check() {
-  kind=$1 pace=$2
-  small=$(per_update "$kind" 30 "$pace")
-  for lines in 300 300000; do
-    large=$(per_update "$kind" "$lines" "$pace")
-    echo "$kind, pace $pace: $small instructions an update for 30 lines, and $large for $lines"
+# `expect_at_most LIMIT TIMES COMMAND...`
+expect_at_most() {
+  limit=$1
+  shift
+  count=$(per_call "$@")
+  shift
+  echo "$*: $count instructions a call, of $limit allowed"
+  [ "$count" -gt 0 ] && [ "$count" -le "$limit" ] || exit 1
+}
 
-    # The size does change how often some branches are taken, such as the one that ends a lap.
-    [ "$large" -gt 0 ] && [ "$large" -le $((small + 2)) ] || exit 1
+# The size does change how often some branches are taken, such as the one that ends a lap.
+slack=2
+
+check_updates() {
+  kind=$1 state=$2 pace=$3
+  small=$(per_call 100000 $optimized update "$kind" "$state" 30 "$pace")
+  for lines in 300 300000; do
+    expect_at_most $((small + slack)) 100000 $optimized update "$kind" "$state" "$lines" "$pace"
   done
 }
 
-check tallies 100
-check tallies 1
-check wide 100
-check wide 1
-check planned 100
+check_updates tallies usual 100
+check_updates tallies usual 1
+check_updates wide usual 100
+check_updates wide usual 1
+check_updates tallies planned 100
 
 # This pace keeps the gap away from the worn-out place, where it would refuse every write.
-check worn 10000
-
-# Ageing does no more work for the largest number than for 1, even in a large memory. The difference
-# between two runs also leaves out the one call that wears out the first place.
-least=$(per_update ageing 30 1)
-for lines in 30 300000; do
-  most=$(per_update ageing "$lines" 9223372036854775807)
-  echo "$least instructions to age by 1, and $most by the largest number with $lines lines"
-  [ "$most" -gt 0 ] && [ "$most" -le $((least + 2)) ] || exit 1
-done
-
-# The same for a cut and a restart, over as many again after the first `writes`.
-per_restart() {
-  lines=$1 writes=$2
-  short=$(instructions restarts "$lines" 100 "$writes") || exit 1
-  long=$(instructions restarts "$lines" 100 $((2 * writes))) || exit 1
-  echo $(((long - short) / writes))
-}
+check_updates tallies worn 10000
 
 # A restart's work may grow in proportion to the places, but not with the writes made.
-early=$(per_restart 30 1000)
-late=$(per_restart 30 50000)
-large=$(per_restart 3000 1000)
-echo "$early instructions a restart early on, $late later, and $large for 100 times the lines"
-[ "$early" -gt 0 ] && [ "$late" -le $((early + 2)) ] && [ "$large" -le $((early * 100)) ] || exit 1
+early=$(per_call 1000 $optimized restart 30)
+expect_at_most $((early + slack)) 50000 $optimized restart 30
+expect_at_most $((early * 100)) 1000 $optimized restart 3000
 
-# Ageing does no more work in a large memory than in a small one, whatever state that's in. This is
-# on a development build, since an optimized one can lift slow work out of the loop.
-stet build bench/count_ageing.stet --dev --quiet -o tmp/count_ageing
-program=tmp/count_ageing
+# Ageing does no more work for the largest number than for 1, even in a large memory.
+by_one=$(per_call 100000 $optimized age leveller usual 30 1)
+for lines in 30 300000; do
+  expect_at_most $((by_one + slack)) 100000 $optimized age leveller usual "$lines" 9223372036854775807
+done
 
-per_ageing() {
-  short=$(instructions "$@" 4000) && long=$(instructions "$@" 8000) || exit 1
-  echo $(((long - short) / 4000))
-}
-
+# Nor does it do more in a large memory than in a small one, whatever state that's in. This is on a
+# development build, since an optimized one can lift slow work out of the loop.
 for owner in leveller memory; do
-  for state in on planned off owed worn; do
-    small=$(per_ageing "$owner" "$state" 30)
-    large=$(per_ageing "$owner" "$state" 3000)
-    echo "$owner, $state: $small instructions to age a place of 30 lines, and $large of 3000"
-    [ "$large" -gt 0 ] && [ "$large" -le $((small + 2)) ] || exit 1
+  for state in usual planned off owed worn; do
+    small=$(per_call 4000 $development age "$owner" "$state" 30 1)
+    expect_at_most $((small + slack)) 4000 $development age "$owner" "$state" 3000 1
   done
 done

@@ -1,5 +1,5 @@
 #!/bin/sh
-# Runs bench/full_size.stet on an optimized build, since that's the one whose speed matters.
+# Checks the answers and the speed at full size, on an optimized build.
 set -e
-stet build bench/full_size.stet --quiet -o tmp/full_size
+stet build test/programs/check_full_size.stet --quiet -o tmp/full_size
 tmp/full_size

@@ -151,6 +151,31 @@ test "ageing with the power off ends as it would with no cut, whether or not a m
   expect Leveller<Int>.resume(cut.memory, cut.registers()) == uncut
 }
 
+test "every place of a large memory can be aged with the power off" {
+  var tallies = Leveller<u64>.new(lines: 100_000, blank: 0, endurance: 100_000_000, pace: 1)
+  tallies.plan_cut(0)
+
+  var memory = tallies.memory
+  for place in 0..=100_000 { memory.age(place, place % 1000) }
+
+  report = memory.wear_report()
+  expect report.total == 49_950_000 and "{report}" == "0 to 999 writes a place, 50.0% even"
+}
+
+test "a large memory that's aged to its end with a move owed is worn out by the restart" {
+  (lines, endurance) = (100_000, 100_000_000)
+  var tallies = Leveller<u64>.new(lines, blank: 0, endurance: endurance, pace: 1)
+  tallies.plan_cut(1)
+  tallies.write(0, 7)
+
+  var memory = tallies.memory
+  for place in 0..=lines { memory.age(place, endurance) }
+  expect memory.wear == List.filled(lines, endurance) + [endurance - 1]
+
+  tallies = Leveller<u64>.restart(memory)
+  expect tallies.read(0) == 7 and tallies.memory.wear == List.filled(lines + 1, endurance)
+}
+
 test "an old turnstile counts on to the end of its life, evenly" {
   set_time_limit(120s)
   expect default_pace(lines: 300, endurance: 100_000) == 33
