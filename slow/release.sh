@@ -1,7 +1,6 @@
 #!/bin/sh
-# Runs test/release.sh with many kinds of line, whose types are declared there. Run it from the
-# project's top.
-exec test/release.sh '<Bool>(false)
+# Runs test/release.sh with many kinds of line. Run it from the project's top.
+kinds='<Bool>(false)
 <i128>(0)
 <F32>(0.0)
 <Die>(1)
@@ -11,3 +10,11 @@ exec test/release.sh '<Bool>(false)
 <Empty>(Empty {})
 <Gate>(Gate {})
 <[u8; 4096]>([0; 4096])'
+
+types='pub type Die = Int where 1 <= it <= 6
+pub type Door = shut | open(u8)
+pub data Empty {}
+pub data Gate { door: Door = :shut, rates: [F64; 3] = [0.0; 3], from: Int = 0, to: Int = 0 }
+  where from <= to'
+
+exec test/release.sh "$kinds" "$types"

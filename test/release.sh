@@ -107,19 +107,15 @@ var memory = bare(value); memory.write(0, value)
 var memory = bare(value); memory.plan_cut(1); _ = memory.has_power()
 var memory = bare(value); memory.age(3, 100); _ = memory.is_worn_out(3)'
 
-# Each kind takes a few seconds to prove, so slow/release.sh passes in the long list.
-kinds=${1:-'<u64>(0)'}
+# Each kind takes a few seconds to prove, so slow/release.sh passes in a long list, and its types.
+kinds=${1:-'<u64>(0)'} types=${2:-}
 
 # Writes a program that makes all of the first argument's calls with each of the second's kinds.
 program() {
   cat <<END
 import turnstile/startgap { Leveller, Memory, Registers, Rotation, default_pace }
 
-pub type Die = Int where 1 <= it <= 6
-pub type Door = shut | open(u8)
-pub data Empty {}
-pub data Gate { door: Door = :shut, rates: [F64; 3] = [0.0; 3], from: Int = 0, to: Int = 0 }
-  where from <= to
+$types
 
 pub fn fresh<Line: Plain>(value: Line) -> Leveller<Line> { Leveller<Line>.new(3, value, 100) }
 pub fn bare<Line: Plain>(value: Line) -> Memory<Line> { Memory<Line>.new(4, value, 100) }
