@@ -8,7 +8,7 @@ import ./laws/ageing { age_or_use, age_then_use_up }
 import ./laws/busy_lines { write_steadily }
 import ./laws/reading { write_then_read }
 import ./laws/restarts { power_cycle, rehearse_cuts }
-import ./laws/wear { count_accepted, hammer_by_default, hammer_fresh }
+import ./laws/wear { count_accepted, hammer_by_default }
 import ./startgap { Leveller, Memory }
 
 pub type Door = shut | open(u8)
@@ -33,7 +33,6 @@ fn make_every_call<Line: Plain>(value: Line) {
   _ = write_steadily(edit leveller, [], [], least: [0], most: [0], place: 0)
   _ = write_then_read(edit leveller, 0, value, [])
   _ = count_accepted(edit leveller, [])
-  _ = hammer_fresh(lines: 1, blank: value, endurance: 1, pace: 1, line: 0, values: [])
   _ = hammer_by_default(lines: 1, blank: value, endurance: 1, line: 0, values: [])
 
   var memory = Memory<Line>.new(places: 1, blank: value, endurance: 1)

@@ -2,7 +2,7 @@
 
 must not panic
 
-import /startgap { Endurance, Leveller, LineCount, Pace, Rotation }
+import /startgap { Endurance, Leveller, LineCount, Rotation }
 import ./terms { Update, added_wear, distance, has_cut, has_worn_place, stay_so_far }
 
 // Whatever is written, the memory takes exactly one extra write for each `pace` that are accepted.
@@ -104,32 +104,9 @@ spec fn uneven_wear<Line: Plain>(
   from_lap + from_tour - if place == home { stay_so_far(first, home) } else { 0 }
 }
 
-// So in a fresh memory, no place is ever more than that ahead of another.
-pub fn hammer_fresh<Line: Plain>(
-  lines: LineCount,
-  blank: Line,
-  endurance: Endurance,
-  pace: Pace,
-  line: Int,
-  values: [Line],
-) -> Leveller<Line> {
-  require 0 <= line < lines
-
-  claim result.lines() == lines
-  claim every a in 0..=lines {
-    every b in 0..=lines {
-      result.memory.wear[a] - result.memory.wear[b] <= lines * pace + 1
-    }
-  }
-
-  var leveller = Leveller<Line>.new(lines, blank, endurance, pace)
-  hammer(edit leveller, line, values)
-  leveller
-}
-
-// That bound says nothing if it's more than the endurance. So with the default pace, a hammered
-// line can't wear out a place until every other has had about nine tenths of its writes. Even the
-// fastest pace has stays of `lines` writes, so that much may be left over in any case.
+// `hammer`'s bound says nothing if it's more than the endurance. So with the default pace, a
+// hammered line can't wear out a place until every other has had about nine tenths of its writes.
+// Even the fastest pace has stays of `lines` writes, so that much may be left over in any case.
 pub fn hammer_by_default<Line: Plain>(
   lines: LineCount,
   blank: Line,
