@@ -42,52 +42,7 @@ pub fn rehearse_cuts<Line: Plain>(
     invariant not has_cut(uncut) and is_restart_of(uncut, cut.memory)
 
     match event {
-      :write(update) => {
-        spec before = cut
-        cut.write(update.line, update.value) catch _ { continue }
-
-        // The power was on, so no move was owed, and the two began this write alike.
-        prove before.countdown > 0
-        prove uncut.rotation == before.rotation and uncut.countdown == before.countdown
-        prove every place in 0..=before.lines() {
-          identical(uncut.memory.contents[place], before.memory.contents[place])
-            and uncut.memory.marks[place] == before.memory.marks[place]
-            and uncut.memory.wear[place] == before.memory.wear[place]
-        }
-
-        uncut.write(update.line, update.value)
-
-        // Now they differ only by a move that may be owed, which has yet to turn the rotation,
-        prove uncut.rotation == if cut.countdown == 0 { cut.rotation.moved() } else { cut.rotation }
-
-        // wear the gap,
-        prove every place in 0..=before.lines() {
-          uncut.memory.wear[place]
-            == cut.memory.wear[place] + Int(cut.countdown == 0 and place == cut.rotation.gap)
-        }
-
-        // raise its mark,
-        prove every place in 0..=before.lines() {
-          uncut.memory.marks[place]
-            == cut.memory.marks[place] + Int(cut.countdown == 0 and place == cut.rotation.gap)
-        }
-
-        // and fill it.
-        prove every place in 0..=before.lines() {
-          identical(
-            uncut.memory.contents[place],
-            cut.memory.contents[
-              if cut.countdown == 0 and place == cut.rotation.gap {
-                uncut.rotation.gap
-              } else {
-                place
-              }
-            ],
-          )
-        }
-
-        prove is_restart_of(uncut, cut.memory)
-      }
+      :write(update) => write_to_both(edit cut, edit uncut, update)
       :age(place, writes) => if place <= cut.lines() {
         cut.age(place, writes)
         uncut.age(place, writes)
@@ -99,4 +54,50 @@ pub fn rehearse_cuts<Line: Plain>(
   }
 
   (Leveller<Line>.restart(cut.memory), uncut)
+}
+
+// A write that succeeds despite the cuts also succeeds without them, and keeps the two in step.
+fn write_to_both<Line: Plain>(
+  edit cut: Leveller<Line>,
+  edit uncut: Leveller<Line>,
+  update: Update<Line>,
+) {
+  proved require not has_cut(uncut) and is_restart_of(uncut, cut.memory)
+
+  claim succeeds and not has_cut(uncut) and is_restart_of(uncut, cut.memory)
+
+  spec before = cut
+  cut.write(update.line, update.value) catch _ { return }
+
+  // The power was on, so no move was owed, and the two began this write alike.
+  prove before.countdown > 0
+  prove uncut.rotation == before.rotation and uncut.countdown == before.countdown
+  prove every place in 0..=before.lines() {
+    identical(uncut.memory.contents[place], before.memory.contents[place])
+      and uncut.memory.marks[place] == before.memory.marks[place]
+      and uncut.memory.wear[place] == before.memory.wear[place]
+  }
+
+  uncut.write(update.line, update.value)
+
+  // Now they differ only by a move that may be owed, which has yet to turn the rotation,
+  spec is_owed = cut.countdown == 0
+  spec gap = cut.rotation.gap
+  prove uncut.rotation == if is_owed { cut.rotation.moved() } else { cut.rotation }
+
+  // wear the gap,
+  prove every place in 0..=before.lines() {
+    uncut.memory.wear[place] == cut.memory.wear[place] + Int(is_owed and place == gap)
+  }
+
+  // raise its mark,
+  prove every place in 0..=before.lines() {
+    uncut.memory.marks[place] == cut.memory.marks[place] + Int(is_owed and place == gap)
+  }
+
+  // and fill it.
+  prove every place in 0..=before.lines() {
+    from = if is_owed and place == gap { uncut.rotation.gap } else { place }
+    identical(uncut.memory.contents[place], cut.memory.contents[from])
+  }
 }
