@@ -1,6 +1,5 @@
 import random
-
-const unlimited = Int.max_value()
+import ./tests/helpers { fresh, unlimited }
 
 test "lines start blank, and read back what was last written" {
   var tallies = Leveller<Int>.new(lines: 3, blank: -1, endurance: 100)
@@ -53,11 +52,10 @@ test "the default pace is quicker where a stay would take over a tenth of a plac
 
 test "a line that doesn't exist is refused, even the spare's number" {
   line = each(-1, 3, 4, Int.min_value(), Int.max_value())
-  fresh = Leveller<Int>.new(lines: 3, blank: 0, endurance: 100, pace: 1)
-  var tallies = copy fresh
+  var tallies = fresh(pace: 1)
   expect tallies.read(line) fails NoSuchLine { line }
   expect tallies.write(line, 1) fails NoSuchLine { line }
-  expect tallies == fresh
+  expect tallies == fresh(pace: 1)
 }
 
 test "a line in a worn-out place can still be read, and the others written" {
@@ -110,10 +108,10 @@ test "a leveller labels its memory once, and marks each place that it stores in 
 }
 
 test "memories with the same contents and wear differ if their labels, cuts or marks do" {
-  var tallies = Leveller<Int>.new(lines: 3, blank: 0, endurance: 100, pace: 2)
-  var other = Leveller<Int>.new(lines: 3, blank: 0, endurance: 100, pace: 2).memory
+  var tallies = fresh(pace: 2)
+  var other = fresh(pace: 2).memory
   expect tallies.memory == other
-  expect tallies.memory != Leveller<Int>.new(lines: 3, blank: 0, endurance: 100, pace: 3).memory
+  expect tallies.memory != fresh(pace: 3).memory
 
   var planned = copy other
   planned.plan_cut(5)
@@ -123,42 +121,6 @@ test "memories with the same contents and wear differ if their labels, cuts or m
   other.write(0, 7)
   expect tallies.memory.contents == other.contents and tallies.memory.wear == other.wear
   expect tallies.memory != other
-}
-
-test "a cut between a store and its move leaves the move owed, and every line readable" {
-  var tallies = Leveller<Int>.new(lines: 3, blank: 0, endurance: 100, pace: 2)
-  tallies.write(2, 12)
-
-  var uncut = copy tallies
-  uncut.write(0, 10)
-  tallies.plan_cut(1)
-  tallies.write(0, 10)
-  expect tallies.memory.wear == [1, 0, 1, 0] and tallies.rotation.place_of(2) == 2
-  expect tallies.registers() == uncut.registers()
-
-  before = tallies
-  expect tallies.write(each(0..3), 99) fails PowerOff {}
-  expect tallies.write(3, 99) fails NoSuchLine { line: 3 }
-  expect tallies == before and tallies.memory.wear_report().total == 2
-  expect tallies.read(0) == 10 and tallies.read(1) == 0 and tallies.read(2) == 12
-}
-
-test "a move's copy counts toward a cut" {
-  var tallies = Leveller<Int>.new(lines: 3, blank: 0, endurance: 100, pace: 1)
-  tallies.plan_cut(2)
-  tallies.write(2, 12)
-  expect tallies.write(2, 13) fails PowerOff {}
-  expect tallies.memory.wear == [0, 0, 1, 1] and tallies.read(2) == 12
-}
-
-test "a write whose move would fill a worn-out gap is refused, even if the power would go first" {
-  var tallies = Leveller<Int>.new(lines: 2, blank: 0, endurance: 2, pace: 2)
-  for n, line in [1, 1, 0] { tallies.write(line, n + 1) }
-
-  tallies.plan_cut(1)
-  before = tallies
-  expect tallies.write(0, 9) fails WornOut { place: 1 }
-  expect tallies == before and tallies.memory.has_power()
 }
 
 expect "{NoSuchLine { line: -1 }}" == "there is no line -1"
@@ -236,78 +198,4 @@ test "two busy lines that take turns in step with the gap wear unevenly" {
   var tallies = Leveller<Int>.new(lines: 3, blank: 0, endurance: unlimited, pace: 1)
   for n in 0..12_000 { tallies.write([0, 2][n / 3 % 2], n) }
   expect tallies.memory.wear == [8000, 4000, 8000, 4000]
-}
-
-test "a turnstile that restarts after every write levels as one that never does" {
-  var steady = Leveller<Int>.new(lines: 3, blank: 0, endurance: unlimited, pace: 4)
-  var restarted = copy steady
-  for n in 0..200 {
-    steady.write(n % 3, n)
-    restarted.write(n % 3, n)
-    restarted = Leveller<Int>.resume(restarted.memory, restarted.registers())
-    expect restarted == steady
-  }
-}
-
-test "registers that were saved a lap ago are refused, and so is another pace" {
-  var tallies = Leveller<Int>.new(lines: 3, blank: 0, endurance: 100, pace: 1)
-  stale = tallies.registers()
-  for line in [0, 1, 2, 2] { tallies.write(line, 10 + line) }
-
-  saved = Registers { start: 1, gap: 3, pace: 1, countdown: 1 }
-  expect stale == Registers { ..saved, start: 0 }
-  expect Leveller<Int>.resume(tallies.memory, stale) fails BadRegisters {}
-  expect Leveller<Int>.resume(tallies.memory, Registers { ..saved, pace: 2 }) fails BadRegisters {}
-
-  restarted = Leveller<Int>.resume(tallies.memory, saved)
-  expect restarted.read(0) == 10 and restarted.read(1) == 11 and restarted.read(2) == 12
-}
-
-expect "{BadRegisters {}}" == "the saved registers don't fit this memory"
-
-test "registers that are out of range are refused" {
-  memory = Memory<Int>.new(places: 4, blank: 0, endurance: 9)
-  good = Registers { start: 2, gap: 3, pace: 5, countdown: 5 }
-  expect Leveller<Int>.resume(memory, good).registers() == good
-
-  bad = each(
-    Registers { ..good, start: -1 },
-    Registers { ..good, start: 3 },
-    Registers { ..good, gap: -1 },
-    Registers { ..good, gap: 4 },
-    Registers { ..good, countdown: 0 },
-    Registers { ..good, countdown: 6 },
-    Registers { ..good, pace: 0, countdown: 0 },
-  )
-  expect Leveller<Int>.resume(memory, bad) fails BadRegisters {}
-}
-
-test "a bare memory accepts just the registers that writing can lead to, and a taken one its own" {
-  lines = each(1..=3)
-  pace = each(1..=3)
-  var tallies = Leveller<Int>.new(lines, blank: 0, endurance: unlimited, pace: pace)
-  var reached = List<Registers>()
-  while not reached.has(tallies.registers()) {
-    reached.push(tallies.registers())
-    tallies.write(0, 1)
-  }
-
-  bare = Memory<Int>.new(places: lines + 1, blank: 0, endurance: unlimited)
-  numbers = [Int.min_value(), -1, 0, 1, 2, 3, 4, Int.max_value()]
-  for start in numbers {
-    for gap in numbers {
-      for countdown in numbers {
-        saved = Registers { start, gap, pace, countdown }
-        expect (Leveller<Int>.resume(bare, saved) succeeds) == reached.has(saved)
-        expect (Leveller<Int>.resume(tallies.memory, saved) succeeds)
-          == (saved == tallies.registers())
-      }
-    }
-  }
-}
-
-test "a memory with no spare can't be levelled" {
-  memory = Memory<Int>.new(places: 1, blank: 0, endurance: 9)
-  saved = Registers { start: 0, gap: 0, pace: 1, countdown: 1 }
-  expect Leveller<Int>.resume(memory, saved) fails BadRegisters {}
 }

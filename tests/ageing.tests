@@ -1,13 +1,6 @@
 // Ageing a place, as an importer sees it.
 import startgap { Leveller, Memory, NotTaken, PowerOff, Registers, WornOut, default_pace }
-
-fn fresh(pace: Int) -> Leveller<Int> { Leveller<Int>.new(lines: 3, blank: 0, endurance: 100, pace) }
-
-fn lines_of(tallies: Leveller<Int>) -> List<Int> {
-  var values = List<Int>()
-  for line in 0..tallies.lines() { values.push(tallies.read(line)) }
-  values
-}
+import ./helpers { fresh, lines_of, owing_a_move, restarted }
 
 test "ageing shows in the wear and the report, and nowhere else" {
   var tallies = fresh(pace: 2)
@@ -55,7 +48,7 @@ test "ageing uses none of a cut, works with the power off, and lasts through a r
   tallies.age(1, 20)
   expect tallies.write(0, 11) fails PowerOff {}
 
-  tallies = Leveller<Int>.restart(tallies.memory)
+  tallies = restarted(tallies)
   expect lines_of(tallies) == [10, 0, 0] and tallies.memory.wear == [1, 20, 30, 0]
   expect tallies.registers() == Registers { start: 0, gap: 3, pace: 100, countdown: 99 }
 }
@@ -73,17 +66,12 @@ test "a bare memory that's been aged is still bare, and a leveller inherits its 
 }
 
 test "ageing leaves the gap the one write that an owed move needs, and the restart wears it out" {
-  var tallies = fresh(pace: 2)
-  tallies.write(2, 12)
-  tallies.plan_cut(1)
-  tallies.write(0, 10)
-
-  var memory = tallies.memory
+  var memory = owing_a_move().memory
   for _ in 0..each(1, 2) { memory.age(3, each(99, 100, Int.max_value())) }
   memory.age(1, 100)
   expect memory.wear == [1, 100, 1, 99]
 
-  tallies = Leveller<Int>.restart(memory)
+  var tallies = Leveller<Int>.restart(memory)
   expect tallies.memory.wear == [1, 100, 1, 100]
   expect tallies.write(2, 13) fails WornOut { place: 3 }
   tallies.write(0, 11)
@@ -94,7 +82,7 @@ test "ageing spares a write for the move that's owed now, and not for one that's
   var tallies = fresh(pace: 1)
   tallies.plan_cut(1)
   tallies.write(0, 10)
-  tallies = Leveller<Int>.restart(tallies.memory)
+  tallies = restarted(tallies)
   tallies.plan_cut(1)
   tallies.write(1, 11)
 
@@ -122,7 +110,7 @@ test "ageing spares a write for an owed move that wraps around, in a memory that
   settled = Registers { start: 0, gap: 3, pace: 4, countdown: 4 }
   expect tallies.memory.wear == [99, 1, 1, 2] and tallies.registers() == settled
 
-  tallies = Leveller<Int>.restart(tallies.memory)
+  tallies = restarted(tallies)
   expect tallies.memory.wear == [100, 1, 1, 2] and tallies.memory.marks == [1, 0, 0, 1]
   expect tallies.registers() == settled
   expect tallies.write(0, 8) fails WornOut { place: 0 }
@@ -147,7 +135,7 @@ test "ageing with the power off ends as it would with no cut, whether or not a m
   cut.age(place, writes)
   uncut.age(place, writes)
   expect alone == cut.memory
-  expect Leveller<Int>.restart(cut.memory) == uncut
+  expect restarted(cut) == uncut
   expect Leveller<Int>.resume(cut.memory, cut.registers()) == uncut
 }
 

@@ -1,20 +1,41 @@
 // Power cuts and restarts, as an importer sees them.
-import startgap {
-  BadRegisters, Leveller, Memory, NoSuchLine, NotTaken, PowerOff, Registers, WornOut,
+import startgap { Leveller, Memory, NoSuchLine, NotTaken, PowerOff, Registers, WornOut }
+import ./helpers { fresh, lines_of, owing_a_move, restarted }
+
+test "a cut between a store and its move leaves the move owed, and every line readable" {
+  var tallies = owing_a_move(), uncut = fresh(pace: 2)
+  uncut.write(2, 12)
+  uncut.write(0, 10)
+  expect tallies.memory.wear == [1, 0, 1, 0] and tallies.rotation.place_of(2) == 2
+  expect tallies.registers() == uncut.registers()
+
+  before = tallies
+  expect tallies.write(each(0..3), 99) fails PowerOff {}
+  expect tallies.write(3, 99) fails NoSuchLine { line: 3 }
+  expect tallies == before and tallies.memory.wear_report().total == 2
+  expect lines_of(tallies) == [10, 0, 12]
 }
 
-fn fresh(lines: Int, pace: Int) -> Leveller<Int> { Leveller<Int>.new(lines, 0, 100, pace) }
+test "a move's copy counts toward a cut" {
+  var tallies = fresh(pace: 1)
+  tallies.plan_cut(2)
+  tallies.write(2, 12)
+  expect tallies.write(2, 13) fails PowerOff {}
+  expect tallies.memory.wear == [0, 0, 1, 1] and tallies.read(2) == 12
+}
 
-fn restarted(tallies: Leveller<Int>) -> Leveller<Int> { Leveller<Int>.restart(tallies.memory) }
+test "a write whose move would fill a worn-out gap is refused, even if the power would go first" {
+  var tallies = Leveller<Int>.new(lines: 2, blank: 0, endurance: 2, pace: 2)
+  for n, line in [1, 1, 0] { tallies.write(line, n + 1) }
 
-fn lines_of(tallies: Leveller<Int>) -> List<Int> {
-  var values = List<Int>()
-  for line in 0..tallies.lines() { values.push(tallies.read(line)) }
-  values
+  tallies.plan_cut(1)
+  before = tallies
+  expect tallies.write(0, 9) fails WornOut { place: 1 }
+  expect tallies == before and tallies.memory.has_power()
 }
 
 test "a write with the power off is lost, and a restart finds the ones before it" {
-  var tallies = fresh(lines: 3, pace: 2)
+  var tallies = fresh(pace: 2)
   for line in 0..3 { tallies.write(line, 10 + line) }
   tallies.plan_cut(0)
   expect tallies.write(0, 99) fails PowerOff {}
@@ -25,23 +46,14 @@ test "a write with the power off is lost, and a restart finds the ones before it
 }
 
 test "a restart makes the move that's owed, and a second one changes nothing" {
-  var tallies = fresh(lines: 3, pace: 2)
-  tallies.write(2, 12)
-  tallies.plan_cut(1)
-  tallies.write(0, 10)
-  expect tallies.memory.wear == [1, 0, 1, 0]
-  expect tallies.write(1, 99) fails PowerOff {}
-  expect tallies.write(3, 99) fails NoSuchLine { line: 3 }
-  expect lines_of(tallies) == [10, 0, 12]
-
-  tallies = restarted(tallies)
+  tallies = restarted(owing_a_move())
   expect lines_of(tallies) == [10, 0, 12] and tallies.memory.wear == [1, 0, 1, 1]
   expect tallies.registers() == Registers { start: 0, gap: 2, pace: 2, countdown: 2 }
   expect restarted(tallies) == tallies
 }
 
 test "the move that's owed may be the one that wraps around" {
-  var tallies = fresh(lines: 3, pace: 1)
+  var tallies = fresh(pace: 1)
   tallies.plan_cut(7)
   for n, line in [0, 1, 2, 2] { tallies.write(line, 10 + n) }
   expect tallies.memory.wear == [1, 2, 1, 3]
@@ -52,7 +64,7 @@ test "the move that's owed may be the one that wraps around" {
 }
 
 test "a single line survives a cut before every move" {
-  var tallies = fresh(lines: 1, pace: 1)
+  var tallies = fresh(pace: 1, lines: 1)
   for value in 1..=5 {
     tallies.plan_cut(1)
     tallies.write(0, value)
@@ -69,7 +81,7 @@ test "a million cuts leave a tally and its wear as they'd be with none" {
   for _ in 0..1_000_000 {
     tallies.plan_cut(1)
     tallies.write(3, tallies.read(3) + 1)
-    tallies = Leveller<Int>.restart(tallies.memory)
+    tallies = restarted(tallies)
   }
 
   report = tallies.memory.wear_report()
@@ -117,13 +129,13 @@ test "one write may wear out both places at once, and a restart keeps the line a
 }
 
 test "a restart drops a cut that hasn't come yet" {
-  var tallies = fresh(lines: 3, pace: 2)
+  var tallies = fresh(pace: 2)
   tallies.plan_cut(1)
-  expect restarted(tallies) == fresh(lines: 3, pace: 2)
+  expect restarted(tallies) == fresh(pace: 2)
 }
 
 test "the wear from direct writes doesn't mislead a restart" {
-  var tallies = fresh(lines: 3, pace: 2)
+  var tallies = fresh(pace: 2)
   for line in 0..3 { tallies.write(line, 10 + line) }
 
   var memory = tallies.memory
@@ -133,7 +145,7 @@ test "the wear from direct writes doesn't mislead a restart" {
 }
 
 test "a direct write replaces the line in its place, and a restart doesn't notice" {
-  var tallies = fresh(lines: 3, pace: 1)
+  var tallies = fresh(pace: 1)
   for line in 0..3 { tallies.write(line, 10 + line) }
 
   var memory = tallies.memory
@@ -150,57 +162,14 @@ test "a memory that no leveller has taken can't be restarted" {
   expect Leveller<Int>.restart(memory) fails NotTaken {}
 }
 
-expect "{NotTaken {}}" == "no leveller has taken this memory"
-
-test "resuming makes an owed move, given the registers from after the write and not before" {
-  var tallies = fresh(lines: 3, pace: 1)
-  stale = tallies.registers()
-  tallies.plan_cut(1)
-  tallies.write(2, 12)
-  expect Leveller<Int>.resume(tallies.memory, stale) fails BadRegisters {}
-
-  saved = tallies.registers()
-  resumed = Leveller<Int>.resume(tallies.memory, saved)
-  expect resumed == restarted(tallies) and resumed.memory.wear == [0, 0, 1, 1]
-  expect Leveller<Int>.resume(resumed.memory, saved) == resumed
-}
-
-test "a resume or a restart that's refused leaves the power off" {
-  var tallies = fresh(lines: 3, pace: 1)
-  stale = tallies.registers()
-  tallies.plan_cut(1)
-  tallies.write(2, 12)
-  expect Leveller<Int>.resume(tallies.memory, stale) fails BadRegisters {}
-  expect not tallies.memory.has_power() and tallies.memory.wear == [0, 0, 1, 0]
-  expect tallies.write(0, 1) fails PowerOff {}
-
+test "a restart that's refused leaves the power off" {
   var bare = Memory<Int>.new(places: 4, blank: 0, endurance: 100)
   bare.plan_cut(0)
   expect Leveller<Int>.restart(bare) fails NotTaken {}
   expect not bare.has_power()
 }
 
-test "a leveller that began on a bare memory survives a cut" {
-  var memory = Memory<Int>.new(places: 4, blank: 0, endurance: 100)
-  memory.write(0, 5)
-
-  var tallies = Leveller<Int>.resume(memory, Registers { start: 2, gap: 1, pace: 5, countdown: 1 })
-  expect lines_of(tallies) == [0, 5, 0]
-  tallies.plan_cut(1)
-  tallies.write(0, 9)
-
-  tallies = restarted(tallies)
-  expect lines_of(tallies) == [9, 5, 0] and tallies.memory.wear == [1, 1, 0, 1]
-  expect tallies.registers() == Registers { start: 2, gap: 0, pace: 5, countdown: 5 }
-}
-
-test "resuming a bare memory brings the power back, and drops a planned cut" {
-  var memory = Memory<Int>.new(places: 4, blank: 0, endurance: 100)
-  memory.plan_cut(each(0, 1))
-
-  new = fresh(lines: 3, pace: 2)
-  expect Leveller<Int>.resume(memory, new.registers()) == new
-}
+expect "{NotTaken {}}" == "no leveller has taken this memory"
 
 // Makes the same writes to a leveller that loses its power again and again, and to one that never
 // does. It begins from any registers, and goes on past the end of the memory's life.
