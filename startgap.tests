@@ -1,4 +1,4 @@
-import random
+// Reading and writing lines, and the refusals. tests/ has a file for each other subject.
 import ./tests/helpers { fresh, unlimited }
 
 test "lines start blank, and read back what was last written" {
@@ -23,31 +23,6 @@ test "a line can be a block of bytes" {
   var blocks = Leveller<[u8; 64]>.new(lines: 2, blank: [0xff; 64], endurance: 100, pace: 1)
   for n in 0..20 { blocks.write(0, [u8(n); 64]) }
   expect blocks.read(0) == [u8(19); 64] and blocks.read(1) == [u8(0xff); 64]
-}
-
-test "by default the gap moves on the hundredth write" {
-  var tallies = Leveller<Int>.new(lines: 4, blank: 0, endurance: unlimited)
-  for n in 1..=99 { tallies.write(3, n) }
-  expect tallies.rotation.gap == 4 and tallies.memory.wear == [0, 0, 0, 99, 0]
-
-  // The line that's written is also the one that moves.
-  tallies.write(3, 100)
-  expect tallies.rotation.gap == 3 and tallies.memory.wear == [0, 0, 0, 100, 1]
-  expect tallies.read(3) == 100
-}
-
-test "the default pace is quicker where a stay would take over a tenth of a place's life" {
-  (lines, endurance, pace) = each(
-    (300, unlimited, 100),
-    (300, 300_000, 100),
-    (300, 299_999, 99),
-    (300, 10_000, 3),
-    (300, 5999, 1),
-    (300, 1, 1),
-  )
-
-  expect Leveller<Int>.new(lines, 0, endurance).pace == pace
-  expect Leveller<Int>.new(lines, 0, endurance, pace: 250).pace == 250
 }
 
 test "a line that doesn't exist is refused, even the spare's number" {
@@ -124,78 +99,3 @@ test "memories with the same contents and wear differ if their labels, cuts or m
 }
 
 expect "{NoSuchLine { line: -1 }}" == "there is no line -1"
-
-fn hammered(lines: LineCount, pace: Pace, line: Int, writes: Int) -> WearReport {
-  var tallies = Leveller<Int>.new(lines, blank: 0, endurance: unlimited, pace: pace)
-  for _ in 0..writes { tallies.write(line, tallies.read(line) + 1) }
-  expect tallies.read(line) == writes
-  tallies.memory.wear_report()
-}
-
-test "a hammered tally's wear is exactly even each time that the lines are all home again" {
-  lines = each(1..=6)
-  pace = each(1, 3)
-  cycles = each(1, 2)
-  report = hammered(lines, pace, each(0..lines), writes: cycles * lines * (lines + 1) * pace)
-  expect report.least == cycles * lines * (pace + 1) and report.most == report.least
-}
-
-test "over many laps, a hammered tally's wear is nearly even, for few extra writes" {
-  report = hammered(lines: 16, pace: 10, line: each(0, 7, 15), writes: 100_003)
-  expect report.most - report.least <= 161 and report.evenness() > 0.97
-  expect report.total == 110_003
-}
-
-test "by default, a hammered tally doesn't ruin its place while the rest are fresh" {
-  var tallies = Leveller<Int>.new(lines: 300, blank: 0, endurance: 10_000)
-  loop {
-    tallies.write(0, tallies.read(0) + 1) catch _ { break }
-  }
-
-  report = tallies.memory.wear_report()
-  expect report.most == 10_000 and report.least >= 9000
-  expect tallies.read(0) > 2_000_000
-}
-
-test "a tally that gets busy after a restart adds nearly even wear, and its bound is reached" {
-  var used = Leveller<Int>.new(lines: 4, blank: 0, endurance: unlimited, pace: 3)
-  earlier = each(0..60)
-  for n in 0..earlier { used.write(n * n % 4, n) }
-
-  var tallies = Leveller<Int>.resume(used.memory, used.registers()), widest = 0
-  for n in 0..200 {
-    tallies.write(2, n)
-    added = List.filled_by(5, at => tallies.memory.wear[at] - used.memory.wear[at]).sorted()
-    widest = max(widest, added[4] - added[0])
-  }
-
-  // If the gap starts just behind the line, the two visit the places in opposite orders, so a place
-  // that's a stay ahead of another is never a copy ahead too.
-  starts_behind = (used.rotation.gap + 1) % 5 == used.rotation.place_of(2)
-  expect widest == 4 * 3 + Int(not starts_behind)
-}
-
-test "several busy lines in a steady mix wear exactly evenly in each tour" {
-  // Each pattern's length divides a stay, which is 6 * 10 writes.
-  patterns: List<List<Int>> = [[0, 5], [1, 1, 2], [4, 0, 4, 3, 4], [0, 1, 2, 3, 4, 5]]
-  pattern = patterns[each(0..4)]
-  var tallies = Leveller<Int>.new(lines: 6, blank: 0, endurance: unlimited, pace: 10)
-  for tours in 1..=3 {
-    for n in 0..6 * 7 * 10 { tallies.write(pattern[n % pattern.size], n) }
-    expect tallies.memory.wear == List.filled(7, tours * (6 * 10 + 6))
-  }
-}
-
-test "several busy lines in a random order wear nearly evenly" {
-  var rng = random.new(each(1..=5))
-  var tallies = Leveller<Int>.new(lines: 16, blank: 0, endurance: unlimited, pace: 10)
-  for n in 0..100_003 { tallies.write([3, 3, 3, 4, 4, 15][rng.below(6)], n) }
-  expect tallies.memory.wear_report().evenness() > 0.97
-}
-
-// This is Start-Gap's own limit, and the reason that the law on busy lines asks for a steady mix.
-test "two busy lines that take turns in step with the gap wear unevenly" {
-  var tallies = Leveller<Int>.new(lines: 3, blank: 0, endurance: unlimited, pace: 1)
-  for n in 0..12_000 { tallies.write([0, 2][n / 3 % 2], n) }
-  expect tallies.memory.wear == [8000, 4000, 8000, 4000]
-}

@@ -1,5 +1,44 @@
-// The limits that README.md gives on choosing a pace.
+// The default pace, as an importer sees it.
 import startgap { Leveller, default_pace }
+import ./helpers { unlimited }
+
+test "by default the gap moves on the hundredth write" {
+  var tallies = Leveller<Int>.new(lines: 4, blank: 0, endurance: unlimited)
+  for n in 1..=99 { tallies.write(3, n) }
+  expect tallies.rotation.gap == 4 and tallies.memory.wear == [0, 0, 0, 99, 0]
+
+  // The line that's written is also the one that moves.
+  tallies.write(3, 100)
+  expect tallies.rotation.gap == 3 and tallies.memory.wear == [0, 0, 0, 100, 1]
+  expect tallies.read(3) == 100
+}
+
+test "the default pace is quicker where a stay would take over a tenth of a place's life" {
+  (lines, endurance, pace) = each(
+    (300, unlimited, 100),
+    (300, 300_000, 100),
+    (300, 299_999, 99),
+    (300, 10_000, 3),
+    (300, 5999, 1),
+    (300, 1, 1),
+  )
+
+  expect Leveller<Int>.new(lines, 0, endurance).pace == pace
+  expect Leveller<Int>.new(lines, 0, endurance, pace: 250).pace == 250
+}
+
+test "by default, a hammered tally doesn't ruin its place while the rest are fresh" {
+  var tallies = Leveller<Int>.new(lines: 300, blank: 0, endurance: 10_000)
+  loop {
+    tallies.write(0, tallies.read(0) + 1) catch _ { break }
+  }
+
+  report = tallies.memory.wear_report()
+  expect report.most == 10_000 and report.least >= 9000
+  expect tallies.read(0) > 2_000_000
+}
+
+// The rest are the limits that README.md gives on choosing a pace.
 
 // Counts on line 0 until a write is refused, and returns the count and the evenness.
 fn hammer_to_the_end(take tallies: Leveller<Int>) -> (Int, Text) {
