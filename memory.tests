@@ -43,7 +43,7 @@ test "a refused write puts back a float bit for bit" {
   expect memory.contents[0].bits() == kept.bits()
 }
 
-test "memories are equal if their contents and wear are, whichever place wore out first" {
+test "the same direct writes in another order leave an equal memory, whatever wore out first" {
   var a = Memory<Int>.new(places: 3, blank: 0, endurance: each(2, 3, 4)), b = copy a
   for place in [0, 0, 1, 1, 2] { a.write(place, place + 1) }
   for place in [2, 1, 1, 0, 0] { b.write(place, place + 1) }

@@ -147,13 +147,7 @@ test "a memory that was worn before it was levelled has the plain version's resu
   var memory = Memory<Int>.new(lines + 1, 0, endurance), model = Model.new(lines, endurance, pace)
   for n, pick in earlier {
     at = pick.floor_mod(lines + 1)
-    edit place = model.places[at]
-    if place.wear == endurance {
-      expect memory.write(at, n) fails WornOut { place: at }
-    } else {
-      memory.write(at, n)
-      place = Place { ..place, value: n, wear: place.wear + 1 }
-    }
+    expect attempt_directly(edit memory, at, n) == model.write_directly(at, n)
   }
 
   saved = Registers { start: 0, gap: lines, pace, countdown: pace }
