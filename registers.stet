@@ -93,8 +93,8 @@ proof fn replay_in_one_go(first: Registers, lines: LineCount, writes: Int) {
 
     // Each wheel turns by one at most, and only when the one before it wraps around.
     count_on(since_move - 1, first.pace + 1)
-    if steps > 0 { count_on(steps - 1, lines + 1) }
-    if laps > 0 { count_on(laps - 1, lines) }  // The start is the last wheel.
+    if steps > 0 { count_on(steps - 1, lines + 1) }  // The gap is the middle wheel.
+    if laps > 0 { count_on(laps - 1, lines) }        // The start is the last wheel.
   }
 }
 

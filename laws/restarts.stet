@@ -72,17 +72,13 @@ fn write_to_both<Line: Plain>(
   // The power was on, so no move was owed, and the two began this write alike.
   prove before.countdown > 0
   prove uncut.rotation == before.rotation and uncut.countdown == before.countdown
-  prove every place in 0..=before.lines() {
-    identical(uncut.memory.contents[place], before.memory.contents[place])
-      and uncut.memory.marks[place] == before.memory.marks[place]
-      and uncut.memory.wear[place] == before.memory.wear[place]
-  }
 
   uncut.write(update.line, update.value)
 
-  // Now they differ only by a move that may be owed, which has yet to turn the rotation,
   spec is_owed = cut.countdown == 0
   spec gap = cut.rotation.gap
+
+  // Now they differ only by a move that may be owed, which has yet to turn the rotation,
   prove uncut.rotation == if is_owed { cut.rotation.moved() } else { cut.rotation }
 
   // wear the gap,
