@@ -1,13 +1,44 @@
 # startgap
-A Start-Gap wear leveller for a simulated persistent memory, as a Stet package. Each place in the
-memory survives only so many writes, so a busy tally would ruin its own while the rest were fresh.
-The leveller keeps one spare place, the *gap*, and every `pace` writes it copies the neighbouring
-line into it. Each lap of the gap shifts all the data by one place, and two counters locate any line:
+This Stet package makes a simulated persistent memory last longer, by spreading its writes evenly. Such
+a memory survives only so many writes to each part of it. A turnstile that keeps its tallies there would
+ruin the part that holds its busiest tally while the rest was still fresh. The package's *leveller* sits
+between your firmware and the memory, and keeps shifting the data along, by the method called Start-Gap.
+You can also use it to rehearse power cuts and old age.
 
-    abc.  ->  ab.c  ->  a.bc  ->  .abc  ->  cab.      (three lines, and a lap of four moves)
+## How it works
+- A *line* is one numbered piece of your data, such as a tally. You read and write lines.
+- A *place* is a slot in the memory, and holds one line. Its *wear* is how often it has been written. It's
+  *worn out* when that reaches the *endurance*, which is how many writes a place survives.
+- The memory has one more place than there are lines. The spare one is the *gap*.
+- A *move* copies the line beside the gap into it, so that the gap goes one place back. The *pace* is how
+  many of your writes there are to each move.
+- A *lap* takes the gap all the way around the memory, and shifts every line along by one place.
+- A *stay* is the time that a line spends in one place, which is `lines * pace` writes. A line is
+  *hammered* if it gets all of the writes.
+
+Here are three lines, a, b and c, through the four moves of a lap. The dot is the gap.
+
+    abc.  ->  ab.c  ->  a.bc  ->  .abc  ->  cab.
+
+Two counters, for the laps and for the gap, locate any line with no table. Together with the pace and the
+countdown to the next move, they are the leveller's *registers*.
+
+A new `Memory` is *bare*. It's *taken* once a leveller has begun on it, and can then be restarted. A
+*direct* write is one that you make to a place with `memory.write`, going around the leveller.
+
+## Running the demo
+From this folder, run:
+
+    stet build demo/main.stet -o tmp/demo && tmp/demo
+
+It runs a turnstile until its memory wears out, and draws the wear. The turnstile counts 1.1 million
+visitors without levelling, and 15.8 million with it. Then another loses its power, restarts from its
+memory, and still has its count.
 
 ## Using it
-Add it to your project with `stet add PATH/TO/THIS/FOLDER turnstile/startgap`, and then:
+Make a project with `stet new app tool empty`. In its folder, add this package with
+`stet add PATH/TO/THIS/FOLDER turnstile/startgap`, and put this program in src/main.stet. Then
+`stet run src/main.stet` prints what the comments show.
 
 ```stet
 import turnstile/startgap { Leveller }
@@ -32,22 +63,23 @@ any plain record.
 
 | Call | What it does |
 |-|-|
-| `Leveller<Line>.new(lines, blank, endurance, pace)` | Makes a fresh memory of `lines + 1` places that each survive `endurance` writes. `pace` is `default_pace(lines, endurance)` if left out. |
+| `Leveller<Line>.new(lines, blank, endurance, pace)` | Makes a leveller over a fresh memory of `lines + 1` places, with `blank` in every line. If you leave out `pace`, it's `default_pace(lines, endurance)`. |
 | `read(line)` | Returns the line's last value, or fails with `NoSuchLine`. |
-| `write(line, value)` | Stores it, and moves the gap if that's due. It fails with `NoSuchLine`, `PowerOff` or `WornOut`, in that order, and then changes nothing. |
+| `write(line, value)` | Stores the value, and then moves the gap if that's due. It fails with `NoSuchLine`, `PowerOff` or `WornOut`, in that order, and then changes nothing. |
 | `memory.wear_report()` | Gives the `least`, `most` and `total` wear, and `evenness()`, which is the mean divided by the worst. `memory.wear` has each place's count. |
 | `rotation.place_of(line)` | Says where a line is now. A `Rotation` also works alone, to level a device of your own. |
 | `plan_cut(after)` | Cuts the power after so many more writes to places, in place of any earlier plan. A `Memory` has it too, and `memory.has_power()` says whether the power is on. |
 | `age(place, writes)` | Adds so many writes to a place's wear, stopping at the endurance, and changes nothing else. It never fails. A `Memory` has it too. |
-| `Leveller<Line>.restart(memory)` | Brings the power back, drops any planned cut, makes an owed move, and carries on. It fails with `NotTaken` if no leveller has taken the memory. |
-| `registers()`, `Leveller<Line>.resume(memory, saved)` | `resume` is a restart that fails with `BadRegisters` unless `saved` is from after the last successful write. It also takes a bare memory, with any registers that are in range. |
+| `Leveller<Line>.restart(memory)` | Brings the power back, drops any planned cut, makes a move that the cut put off, and carries on. It fails with `NotTaken` if no leveller has taken the memory. |
+| `registers()`, `Leveller<Line>.resume(memory, saved)` | `resume` is a restart that fails with `BadRegisters` unless `saved` is what `registers()` gave after the last successful write. It also takes a bare memory, and then trusts any registers that are in range. |
 
 `WornOut` marks the end of the memory's life. Every line can still be read, but once the gap is due
 to move and its place is worn out, all writes are refused.
 
-**Choosing a pace.** A hammered line stays in each place for `lines * pace` writes, and takes
-`lines + 1` such stays to visit every place. If one stay is more than the endurance, the line can
-ruin its place before it's ever moved.
+## Choosing a pace
+A smaller pace spreads the wear sooner, and costs more extra writes. A hammered line takes `lines + 1`
+stays to visit every place. If one stay is more than the endurance, the line can ruin its place before
+it's ever moved.
 
 The default is 100, which adds 1% more writes. If the endurance is below `1000 * lines`, it's the
 slowest pace that keeps a stay within a tenth of the endurance, or 1 if none does. So 300 lines that
@@ -88,12 +120,27 @@ the lines still are and `countdown` is 0, while `registers()` already counts the
 
 ## Ageing
 To rehearse an old turnstile, or one with a weak place, age it instead of making billions of writes.
-Import `default_pace` along with `Leveller`, and then:
+This program leaves each place 100,000 writes from its end, and then counts until a write is refused.
 
 ```stet
-pace = default_pace(lines: 300, endurance: 100_000)  // This is the life that will be left.
-var tallies = Leveller<u64>.new(lines: 300, blank: 0, endurance: 100_000_000, pace)
-for place in 0..=300 { tallies.age(place, 99_900_000) }
+import turnstile/startgap { Leveller, default_pace }
+
+fn main() {
+  pace = default_pace(lines: 300, endurance: 100_000)  // This is the life that will be left.
+  var tallies = Leveller<u64>.new(lines: 300, blank: 0, endurance: 100_000_000, pace)
+  for place in 0..=300 { tallies.age(place, 99_900_000) }
+
+  loop {
+    tallies.write(0, tallies.read(0) + 1) catch e {
+      Console.print("{e}")  // place 0 is worn out
+      break
+    }
+  }
+
+  report = tallies.memory.wear_report()
+  Console.print("{tallies.read(0)}")  // 26827300
+  Console.print("{report}")           // 99,991,800 to 100,000,000 writes a place, 100.0% even
+}
 ```
 
 `age` takes a place and not a line, so the gap can be aged too. It isn't a write: it works with the power
@@ -107,56 +154,51 @@ A call takes a few nanoseconds, whatever the number or the memory's size, with t
 one exception is the call that wears out the first place. It copies every line, as such a write does,
 unless a cut is planned (0.3 s for ten million 64-byte lines).
 
-## The demo
-demo/main.stet runs a turnstile until its memory wears out, and draws the wear. It counts 1.1
-million visitors without levelling, and 15.8 million with it. Then a turnstile loses its power with a
-move owed, restarts from its memory, and still has its count.
-
-    stet build demo/main.stet -o tmp/demo && tmp/demo
-
 ## Speed and memory
-bench/main.stet times a turnstile's updates, each of which reads a line, adds one and writes it back.
+An update reads a line, adds one to it and writes it back. To time a billion updates over 300 lines, run:
 
-    stet build bench/main.stet -o tmp/bench && tmp/bench
+    stet build bench/main.stet -o tmp/bench && tmp/bench busy hammered wide planned
 
-| 50 million updates over 300 lines, 20 times | Time on a busy server | Before there were marks |
-|-|-|-|
-| `busy`: 64-bit tallies, with eight updates in ten on four lines | 1.7 s | 1.3 s |
-| `hammered`: 64-bit tallies, with one line alone | 2.6 s | 2.6 s |
-| `wide`: 64-byte lines, in the first run's order | 1.9 s | 1.5 s |
-| `planned`: as `busy`, with a cut planned | 4.3 s | |
+| Run | The best time on one busy server |
+|-|-|
+| `busy`: 64-bit tallies, with eight updates in ten on four lines | 1.8 s |
+| `hammered`: 64-bit tallies, with one line alone | 1.3 s |
+| `wide`: 64-byte lines, in the first run's order | 2.0 s |
+| `planned`: as `busy`, with a cut planned | 2.8 s |
 
-Both columns are the best of three on one machine. The marks add about a quarter to most runs, and
-nearly a half where a wide record is rebuilt for each write or a place is worn out. A hammered line is
-slower, and hides that cost, because each update waits for the one before it. A cut and a restart take
-0.4 µs with 300 tallies (`restarts`), and 0.25 s with ten million 64-byte lines.
+A cut and a restart take 0.4 µs with 300 tallies, and 0.25 s with ten million 64-byte lines.
 
-`write` stores the line first, and undoes that if the write is refused, which lets the compiler edit
-a wide line where it lies. For the undo, the simulation keeps a private backup of the contents. So a
-place takes a little over twice its line's size, and 8 bytes each for its mark and its wear. The backup
-is used only while a cut is planned or a place is worn out, and a restart doesn't learn from it. Planning
-the cut, or the write or ageing that wears out the first place, copies every line into it.
+The simulation keeps a private backup of the contents, from which it undoes a refused write. So a place
+takes a little over twice its line's size, and 8 bytes each for its mark and its wear. The backup is used
+only while a cut is planned or a place is worn out, and a restart doesn't learn from it. Planning the cut,
+or the write or ageing that wears out the first place, copies every line into it.
 
 **Each write then copies its whole line to the backup, so the cost grows with the line's size,** even if
 only one byte changed. A planned cut and a worn-out place cost about the same. bench/backup.stet times
-50 million such updates, scattered over 300 lines. These are its best times on one machine:
+50 million such updates, scattered over 300 lines. These are its best times on the same server:
 
 | A line's size | Usually | With a cut planned | With a place worn out |
 |-|-|-|-|
-| 8 bytes | 0.11 s | 0.21 s (2 times as long) | 0.20 s (2 times) |
-| 64 bytes | 0.09 s | 0.44 s (5 times) | 0.42 s (5 times) |
-| 512 bytes | 0.11 s | 1.7 s (15 times) | 1.7 s (15 times) |
-| 4,096 bytes | 0.41 s | 11 s (26 times) | 11 s (27 times) |
+| 8 bytes | 0.08 s | 0.13 s (1.5 times as long) | 0.10 s (1.2 times) |
+| 64 bytes | 0.07 s | 0.27 s (4 times) | 0.28 s (4 times) |
+| 512 bytes | 0.08 s | 0.77 s (10 times) | 0.82 s (11 times) |
+| 4,096 bytes | 0.22 s | 4.1 s (19 times) | 4.0 s (18 times) |
 
-For a wide line, that's 3 or 4 ns more for each 64 bytes, on every write. A restart drops a planned cut and
-its cost, but a worn-out place's cost stays.
+The cost depends on the machine, and the widest lines have taken 11 s on a slower one. A restart drops a
+planned cut and its cost, but a worn-out place's cost stays.
 
 ## What's proved
-These hold for any number of lines, pace and endurance, and from any state that a leveller can be in,
-including after a restart. The laws about many calls are in proved.stet.
+These are the promises to rely on:
+1. **Moves lose nothing.** A line reads back what was last written to it, and a refused write changes nothing.
+2. **A power cut leaves no trace.** After a restart, everything is as if the writes that succeeded had been
+   made with no cut.
+3. **Levelling is cheap.** It adds exactly one write for each `pace` of yours.
+4. **A hammered line wears the places evenly.** The wear that it adds to any two places never differs by more
+   than one stay and one write.
 
-A *write* here is a leveller's, unless it's called *direct*. A direct `memory.write` goes around the
-leveller: it replaces whichever line is in that place, and a restart doesn't notice.
+They hold for any number of lines, pace and endurance, and from any state that a leveller can be in,
+including after a restart. They're about a leveller's writes. A direct write replaces whichever line is in
+that place, and a restart doesn't notice. Here is the whole list.
 
 **The data**
 - A new leveller's lines are blank. Its memory is unworn, and has the endurance that was asked for.
@@ -202,9 +244,10 @@ leveller: it replaces whichever line is in that place, and a restart doesn't not
 - With the default pace and a fresh memory, a hammered line doesn't wear out any place until every
   place is within `max(endurance / 10, lines) + 1` writes of its end. That promises nothing if a place
   survives fewer writes than there are lines.
-- Several busy lines wear the places evenly in the long run if their mix is *steady*: the same in any
-  `lines * pace` writes in a row, wherever those begin. In the worst order, `k` busy lines give a place at
-  most `k` times its share in the long run. `write_steadily` in proved.stet has the exact bounds for any mix.
+- Several busy lines wear the places evenly in the long run if their mix is *steady*. That means that each
+  line gets the same number of writes in every stretch as long as a stay, wherever the stretch begins.
+- If the mix isn't steady, there's still a limit. With `k` busy lines, a place gets at most `k` times its
+  share in the long run. `write_steadily` in laws/busy_lines.stet has the exact bounds for any mix.
 - The report's least, most and total wear are right.
 
 **Where the proofs stop.** They're for lines of `Int`, `u64`, `F64`, `[u8; 64]`, `Int?`, `Int??` and a
@@ -215,31 +258,44 @@ The rules on even wear are about the wear that writes add, until one is refused.
 use, ageing or direct writes isn't evened out. The default pace doesn't allow for such wear either, so in
 an aged memory a hammered line may wear out its place before it's ever moved.
 
-**Only tested**
-- Constant time. test/constant_time.sh checks that the average update takes as few instructions, give
-  or take two, with 300,000 lines as with 30. So it wouldn't see one slow write in each lap, and it
-  leaves out the write that wears out the first place, which copies every line. It's skipped if
-  there's no valgrind.
-- A restart's time. The same script checks that it takes as few instructions after 50,000 writes as
-  after 1,000, and at most 100 times as many with 100 times the lines.
-- Ageing's time. The same script checks that a leveller's `age` takes at most two more instructions for the
-  largest number, with 30 lines or 300,000, than for 1. On a development build, it checks that a leveller's
-  and a memory's take at most two more with 3,000 lines than with 30: with the power on, a cut planned, the
-  power off, a move owed or a place worn out. It leaves out the call that wears out the first place.
-  test/ageing_time.sh allows that build half a second to age all of 100,000 lines with the power off.
-- The speed. test/full_size.sh allows 1.5 s for 50 million updates of tallies or 64-byte lines, over 30
-  to 3,000 lines. Scattered over 30 or 300, wide lines may take three times as long as tallies.
-- That a random mix of busy lines wears nearly evenly. The proved bounds go by its least steady stretches,
-  so they're much wider.
-- That cuts leave no trace when direct writes are mixed in with them.
-- That a program which adds the package can be released. test/release.sh releases the first example
-  above, and a program for each call, in a separate project. slow/release.sh adds ten more kinds of line.
-- `evenness()`, and the text of the report and of the five failures.
+## What's only tested
+- **An update takes constant time.** test/constant_time.sh checks that the average update takes at most two
+  more instructions with 300,000 lines than with 30. So it wouldn't see one slow write in each lap, and it
+  leaves out the write that wears out the first place. The script is skipped if there's no valgrind.
+- **A restart takes no longer as more writes are made.** The same script checks that, after 1,000 writes and
+  after 50,000. With 100 times the lines, it allows 100 times the instructions.
+- **Ageing takes constant time.** The same script tries a leveller's `age` with the largest number and up to
+  300,000 lines. On a development build, it tries a leveller's and a memory's with 3,000 lines, with the power
+  on, a cut planned, the power off, a move owed or a place worn out. It leaves out the call that wears out
+  the first place. test/ageing_time.sh allows half a second to age 100,000 lines with the power off.
+- **Updates are fast.** test/full_size.sh allows 1.5 s for 50 million updates of tallies or 64-byte lines, over
+  30 to 3,000 lines. Scattered over 30 or 300, wide lines may take three times as long as tallies.
+- **A random mix of busy lines wears nearly evenly.** The proved bounds go by its least steady stretches, so
+  they're much wider.
+- **Cuts leave no trace when direct writes are mixed in with them.**
+- **A program that adds the package can be released.** test/release.sh releases both examples above, and a
+  program for each call, in a separate project. slow/release.sh adds ten more kinds of line.
+- **`evenness()` is right,** and so is the text of the report and of the five failures.
 
 The tests also compare the package with a plain version that keeps a table, to the end of the memory's
 life, on numbers, arrays, records and lines that can be `none`. On numbers, that includes any mix of
 cuts, restarts, direct writes and ageing.
 
-**Checked at run time,** by a panic, unless your own code proves it: that `lines`, `pace` and
-`endurance` are at least 1, that a cut's count or an ageing's isn't negative, that an aged place exists,
-and that a number passed straight to a `Rotation` or a `Memory` is in range.
+## What's checked at run time
+A call panics if you break one of these rules, which are checked unless your own code proves them. `lines`,
+`pace` and `endurance` have to be at least 1. A cut's count or an ageing's can't be negative, and an aged
+place has to exist. A number that's passed straight to a `Rotation` or a `Memory` has to be in range.
+
+## Working on the package
+To check a change, run `stet prove --thorough`, `stet test --thorough --scripts` and slow/release.sh.
+NOTES.md has the rules that must always hold.
+
+| Where | What's there |
+|-|-|
+| startgap.stet | The leveller, and all that users import |
+| rotation.stet, registers.stet | The arithmetic that locates a line, and that a restart uses to recover the registers |
+| memory.stet, backup.stet | The simulated memory, and the backup that undoes a refused write |
+| laws/, proved.stet | The laws about many calls, and the kinds of line that they're proved for |
+| tests/ | Tests by subject, which add to each module's own |
+| test/, slow/ | Scripts that test built programs. Those programs are in test/programs/ |
+| bench/ | Two benchmarks, and the states that they and the test programs put a leveller in |

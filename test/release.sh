@@ -29,11 +29,22 @@ check() {
   fi
 }
 
+# Prints the README's example that has this number.
+example() {
+  awk -v wanted="$1" '/^```/ { fences++; next } fences == 2 * wanted - 1' "$package/README.md"
+}
+
 check "README.md's first example" "1000000
 58,188 to 59,789 writes a place, 99.4% even
 the power is off
 1000000" <<END
-$(awk '/^```/ { if (is_inside) exit; is_inside = 1; next } is_inside' "$package/README.md")
+$(example 1)
+END
+
+check "README.md's example on ageing" "place 0 is worn out
+26827300
+99,991,800 to 100,000,000 writes a place, 100.0% even" <<END
+$(example 2)
 END
 
 check "One write" 1 <<'END'
