@@ -297,5 +297,5 @@ NOTES.md has the rules that must always hold.
 | memory.stet, backup.stet | The simulated memory, and the backup that undoes a refused write |
 | laws/, proved.stet | The laws about many calls, and the kinds of line that they're proved for |
 | tests/ | Tests by subject, which add to each module's own |
-| test/, slow/ | Scripts that test built programs. Those programs are in test/programs/ |
+| test/, slow/ | Scripts that test built programs. Those programs are in tests/programs/ |
 | bench/ | Two benchmarks, and the states that they and the test programs put a leveller in |

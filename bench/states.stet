@@ -1,4 +1,4 @@
-// The states that the benchmarks, and the programs in test/programs/, put a leveller in.
+// The states that the benchmarks, and the programs in tests/programs/, put a leveller in.
 import startgap { Leveller }
 
 pub type State =

@@ -2,7 +2,7 @@
 # Allows half a second to age every place of 100,000 lines with the power off, which takes a few
 # milliseconds. It's a development build, since an optimized one can lift slow work out of the loop.
 set -e
-stet build test/programs/repeat_call.stet --dev --quiet -o tmp/ageing_time
+stet build tests/programs/repeat_call.stet --dev --quiet -o tmp/ageing_time
 
 age_every_place() {
   state=$1 writes=$2

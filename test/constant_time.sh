@@ -9,8 +9,8 @@ if ! command -v valgrind >/dev/null; then
 fi
 
 optimized=tmp/count_optimized development=tmp/count_development
-stet build test/programs/repeat_call.stet --quiet -o $optimized
-stet build test/programs/repeat_call.stet --dev --quiet -o $development
+stet build tests/programs/repeat_call.stet --quiet -o $optimized
+stet build tests/programs/repeat_call.stet --dev --quiet -o $development
 
 instructions() {
   timeout 120 valgrind --quiet --tool=callgrind --callgrind-out-file=tmp/count.out "$@" >/dev/null ||

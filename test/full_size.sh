@@ -1,5 +1,5 @@
 #!/bin/sh
 # Checks the answers and the speed at full size, on an optimized build.
 set -e
-stet build test/programs/check_full_size.stet --quiet -o tmp/full_size
+stet build tests/programs/check_full_size.stet --quiet -o tmp/full_size
 tmp/full_size
