@@ -15,6 +15,7 @@ stet add "$package" turnstile/startgap >"$work/log" 2>&1 || { cat "$work/log"; e
 failures=0
 
 # Takes a name and what the program should print, and reads the program from standard input.
+# The program is given five lines of input.
 check() {
   name=$1 expected=$2
   rm -rf out proofs
@@ -23,7 +24,7 @@ check() {
     echo "$name wasn't released:"
     cat "$work/log"
     failures=$((failures + 1))
-  elif ! printed=$(out/main) || [ "$printed" != "$expected" ]; then
+  elif ! printed=$(seq 5 | out/main) || [ "$printed" != "$expected" ]; then
     printf '%s printed\n%s\nand should have printed\n%s\n' "$name" "$printed" "$expected"
     failures=$((failures + 1))
   fi
@@ -34,11 +35,22 @@ example() {
   awk -v wanted="$1" '/^```/ { fences++; next } fences == 2 * wanted - 1' "$package/README.md"
 }
 
-check "README.md's first example" "1000000
+first_example="1000000
 58,188 to 59,789 writes a place, 99.4% even
 the power is off
-1000000" <<END
+1000000"
+
+check "README.md's first example" "$first_example" <<END
 $(example 1)
+END
+
+check "README.md's first example, and then a sort" "$first_example
+58188 59789" <<END
+$(example 1 | sed '$d')
+  var wear = copy tallies.memory.wear
+  wear.sort()
+  Console.print("{wear[0]} {wear[16]}")
+}
 END
 
 check "README.md's example on ageing" "place 0 is worn out
@@ -64,6 +76,76 @@ fn main() {
   first = Leveller<u64>.new(lines: 3, blank: 0, endurance: 100)
   tallies = Leveller<u64>.restart(first.memory)
   Console.print("{tallies.read(0)} {tallies.registers()}")
+}
+END
+
+check "A turnstile that reads its visitors" 5 <<'END'
+import io
+import turnstile/startgap { Leveller }
+
+fn main() {
+  var tallies = Leveller<u64>.new(lines: 3, blank: 0, endurance: 100)
+  io.stdin().each_line(80, _ => { tallies.write(0, tallies.read(0) + 1) })
+  Console.print("{tallies.read(0)}")
+}
+END
+
+check "A restart for each line of input" 0 <<'END'
+import io
+import turnstile/startgap { Leveller }
+
+fn main() {
+  var tallies = Leveller<u64>.new(lines: 3, blank: 0, endurance: 100)
+  io.stdin().each_line(80, _ => { tallies = Leveller<u64>.restart(copy tallies.memory) })
+  Console.print("{tallies.read(0)}")
+}
+END
+
+check "A cut, a restart and a resume for each line of input" "5 [4, 3, 1, 2]
+Registers { start: 1, gap: 2, pace: 1, countdown: 1 }" <<'END'
+import io
+import turnstile/startgap { Leveller }
+
+fn main() {
+  var tallies = Leveller<u64>.new(lines: 3, blank: 0, endurance: 100, pace: 1)
+  io.stdin().each_line(80, _ => {
+    tallies.plan_cut(1)
+    tallies.write(0, tallies.read(0) + 1)
+    tallies = Leveller<u64>.restart(copy tallies.memory)
+    tallies = Leveller<u64>.resume(copy tallies.memory, tallies.registers())
+  })
+
+  Console.print("{tallies.read(0)} {tallies.memory.wear}")
+  Console.print("{tallies.registers()}")
+}
+END
+
+for header in "" "must not panic"; do
+  check "A write and a sort${header:+ that $header}" "[0, 0, 7]" <<END
+$header
+
+import turnstile/startgap { Leveller }
+
+fn main() {
+  var tallies = Leveller<u64>.new(lines: 3, blank: 0, endurance: 100)
+  tallies.write(0, 7)
+  var counts = [tallies.read(0), tallies.read(1), tallies.read(2)]
+  counts.sort()
+  Console.print("{counts}")
+}
+END
+done
+
+check "Wide lines, ageing and a sort" "7 [0, 1, 1, 40]" <<'END'
+import turnstile/startgap { Leveller }
+
+fn main() {
+  var blocks = Leveller<[u8; 64]>.new(lines: 3, blank: [0; 64], endurance: 100, pace: 1)
+  blocks.write(0, [7; 64])
+  blocks.age(1, 40)
+  var wear = copy blocks.memory.wear
+  wear.sort()
+  Console.print("{blocks.read(0)[63]} {wear}")
 }
 END
 
