@@ -188,6 +188,7 @@ END
 # A release covers only the code that its program reaches, for the lines that it has. So each of
 # README.md's calls is made alone, and then they're all made with each kind of line.
 calls='_ = fresh(value).read(0)
+_ = fresh(value).lines(); _ = bare(value).places()
 var tallies = fresh(value); for _ in 0..9 { tallies.write(0, value) }
 _ = fresh(value).memory.wear_report().evenness()
 _ = fresh(value).rotation.place_of(0); _ = Rotation.new(3).moved(); _ = default_pace(3, 100)
@@ -206,6 +207,7 @@ kinds=${1:-'<u64>(0)'} types=${2:-}
 # Writes a program that makes all of the first argument's calls with each of the second's kinds.
 program() {
   cat <<END
+import io
 import turnstile/startgap { Leveller, Memory, Registers, Rotation, default_pace }
 
 $types
@@ -237,6 +239,37 @@ END
 check "Every call with every kind of line" done <<END
 $(program "$calls" "$kinds")
 END
+
+# Once a program calls a function itself, its release may no longer take that function to return,
+# and then rejects the guards whose proofs rest on it. So the hardest program to release is one that
+# calls every function that the package names, even in a proof. This one does some everyday work too.
+other_calls='wear = bare(value).wear; _ = wear.sum(); _ = wear.has(0); _ = List.filled(3, value)
+n = bare(value).endurance; _ = min(n, 1); _ = max(n, 1); _ = n.clamp(1, 100); _ = Int.max_value()
+n = bare(value).endurance; _ = i128(n); _ = u64(n); _ = n.with_commas(); _ = F64(n).to_fixed(1)
+_ = bare(0) == bare(1); _ = fresh(value).registers() == fresh(0).registers()
+var wear = bare(value).wear; io.stdin().each_line(80, line => wear.push(line.size)); wear.sort()'
+
+hardest=$(program "$calls
+$other_calls" '<u64>(0)')
+
+check "Every call, beside every other function that the package names" done <<END
+$hardest
+END
+
+# Lists the functions that its input names, both as `max_value` and as `Int.max_value`.
+functions() {
+  grep -oE '\b(([A-Z]\w*|[iu][0-9]+)\.)?[a-z_]\w*[(<]' | sed -E 's/.$//; p; s/.*\.//' | sort -u
+}
+
+# That program has to keep up with the package, apart from the functions that no program can call.
+code=$(cd "$package" && sed 's,//.*,,' $(ls *.stet | grep -vx proved.stet))
+private=$(echo "$code" | grep -vE '^pub (inline )?fn ' | grep -oE '\bfn [A-Za-z0-9_.]+[(<]')
+echo "$hardest $private identical() some()" | functions >"$work/covered"
+missing=$(echo "$code" | sed -E 's/\bfn \w+\.//' | functions | comm -23 - "$work/covered")
+if [ -n "$missing" ]; then
+  echo "The package names these functions, so add them to calls or other_calls:" $missing
+  failures=$((failures + 1))
+fi
 
 # This has the release show that nothing in the program can panic, in the package or out of it.
 check "A program that must not panic" 1 <<'END'
