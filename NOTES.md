@@ -24,7 +24,8 @@
    writes as one that came by that wear through use. A gap that's owed a move ages to one short of the
    endurance, which leaves that write for the restart. Ageing takes no longer for a large number or in
    a large memory, in any state, but the call that wears out the first place may be slow.
-10. A program that adds the package and uses it as README.md says can be released, whatever its lines hold.
+10. A program that adds the package and uses it as README.md says can be released, whatever else it does
+    and whatever its lines hold.
 
 ## Other rules
 - A write wears its place even if it stores the value that was already there.

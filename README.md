@@ -273,8 +273,10 @@ an aged memory a hammered line may wear out its place before it's ever moved.
 - **A random mix of busy lines wears nearly evenly.** The proved bounds go by its least steady stretches, so
   they're much wider.
 - **Cuts leave no trace when direct writes are mixed in with them.**
-- **A program that adds the package can be released.** test/release.sh releases both examples above, and a
-  program for each call, in a separate project. slow/release.sh adds ten more kinds of line.
+- **A program that adds the package can be released, whatever else it does.** In a separate project,
+  test/release.sh releases both examples above, a program for each call, and programs that also read input or
+  sort. One calls every function that the package names, since a release's proofs depend on which of those
+  the program calls. slow/release.sh adds ten more kinds of line.
 - **`evenness()` is right,** and so is the text of the report and of the five failures.
 
 The tests also compare the package with a plain version that keeps a table, to the end of the memory's

@@ -12,6 +12,10 @@ pub type Count = Int where it >= 0
 
 const max_places = 1 << 48
 
+// A `proved require` can't make this call itself. Any program that makes it too, as a sort does,
+// would have its release refused (see `is_in_range`).
+const max_count = Int.max_value()
+
 // `Line` is what one place holds, so it sets the line size: `u64`, `[u8; 64]` or a plain record.
 pub type Memory<Line: Plain> {
   pub readonly endurance: Endurance,
@@ -302,7 +306,7 @@ inline fn fill_gap<Line: Plain>(
   rotation: Rotation,
 ) {
   require contents.size == wear.size, marks.size == wear.size, rotation.lines == wear.size - 1
-  proved require marks[rotation.gap] <= wear[rotation.gap] < Int.max_value()
+  proved require marks[rotation.gap] <= wear[rotation.gap] < max_count
 
   wear[rotation.gap] += 1
   marks[rotation.gap] += 1
