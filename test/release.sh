@@ -250,7 +250,7 @@ _ = bare(0) == bare(1); _ = fresh(value).registers() == fresh(0).registers()
 var wear = bare(value).wear; io.stdin().each_line(80, line => wear.push(line.size)); wear.sort()'
 
 hardest=$(program "$calls
-$other_calls" '<u64>(0)')
+$other_calls" "$kinds")
 
 check "Every call, beside every other function that the package names" done <<END
 $hardest
